@@ -1,0 +1,121 @@
+// Where the play can be staged: places, the distances between them, and territories.
+import unicode
+
+// A whole number of miles or kilometers. Any unit works, as long as a case uses only one.
+pub type Distance = Int where it >= 0
+
+// Places only come from an Atlas, so each name has one spelling and `==` can compare them.
+pub type Place { pub readonly name: Text, pub readonly region: Text, pub readonly country: Text }
+
+pub type Territory = world | country(Text) | region(country: Text, name: Text) | places(List<Place>)
+
+pub fn Territory.has(self, place: Place) -> Bool {
+  match self {
+    :world => true
+    :country(country) => place.country == country
+    :region(country, region) => place.country == country and place.region == region
+    :places(places) => places.has(place)
+  }
+}
+
+pub type AtlasError =
+  | unknown_place(Text)
+  | unknown_country(Text)
+  | unknown_region(country: Text, name: Text)
+  | repeated_place(Text)
+  | conflicting_distance(from: Text, to: Text)
+  | missing_distance(from: Text, to: Text)
+
+pub fn AtlasError.message(self) -> Text {
+  match self {
+    :unknown_place(name) => "there's no place called {name}"
+    :unknown_country(name) => "no place is in a country called {name}"
+    :unknown_region(country, name) => "no place in {country} is in a region called {name}"
+    :repeated_place(name) => "two places are called {name}"
+    :conflicting_distance(from, to) => "there are two different distances from {from} to {to}"
+    :missing_distance(from, to) => "the distance from {from} to {to} is needed"
+  }
+}
+
+pub type Atlas {
+  pub readonly places: List<Place> = [],
+  pub readonly unlisted_farther_than: Distance,
+  distances: Map<(Text, Text), Distance> = Map(),  // Each is stored in both directions.
+}
+
+// The caller vouches that places with no listed distance are more than this far apart.
+pub fn Atlas.new(unlisted_farther_than: Distance = 0) -> Atlas { Atlas { unlisted_farther_than } }
+
+fn is_same_name(a: Str, b: Str) -> Bool { unicode.name_key(a) == unicode.name_key(b) }
+
+// A country or a region keeps the spelling that it was first given.
+pub fn Atlas.add_place(edit self, name: Str, region: Str, country: Str) {
+  if @places.any(place => is_same_name(place.name, name)) { fail AtlasError.repeated_place(name) }
+
+  var added = Place { name, region, country }
+  for place in @places {
+    if not is_same_name(place.country, country) { continue }
+    added.country = place.country
+    if is_same_name(place.region, region) { added.region = place.region }
+  }
+
+  @places.push(added)
+}
+
+pub fn Atlas.place(self, name: Str) -> Place {
+  @places.first_where(place => is_same_name(place.name, name))
+    else fail AtlasError.unknown_place(name)
+}
+
+pub fn Atlas.country(self, name: Str) -> Territory {
+  found = @places.first_where(place => is_same_name(place.country, name))
+    else fail AtlasError.unknown_country(name)
+  :country(found.country)
+}
+
+pub fn Atlas.region(self, country: Str, name: Str) -> Territory {
+  found = @places.first_where(place => {
+    is_same_name(place.country, country) and is_same_name(place.region, name)
+  }) else fail AtlasError.unknown_region(country, name)
+
+  :region(found.country, found.region)
+}
+
+pub fn Atlas.distance(self, from: Place, to: Place) -> Distance? {
+  if from == to { 0 } else { @distances.get((from.name, to.name)) }
+}
+
+pub fn Atlas.add_distance(edit self, from: Place, to: Place, distance: Distance) {
+  claim if succeeds {
+    @distance(from, to) == distance and @distance(to, from) == distance
+  }
+
+  if @distance(from, to) is some(known) and known != distance {
+    fail AtlasError.conflicting_distance(from.name, to.name)
+  }
+
+  @distances[(from.name, to.name)] = distance
+  @distances[(to.name, from.name)] = distance
+}
+
+// Returns the places at most `radius` from the center, so add every place before calling it.
+// It fails if a distance that matters is missing, since a guess could break an exclusivity.
+pub fn Atlas.around(self, center: Place, radius: Distance) -> Territory {
+  claim if succeeds {
+    every place in @places {
+      match @distance(center, place) {
+        some(distance) => result.has(place) == (distance <= radius)
+        none => radius <= @unlisted_farther_than and not result.has(place)
+      }
+    }
+  }
+
+  if radius > @unlisted_farther_than
+      and @places.first_where(place => @distance(center, place) is none) is some(unmeasured) {
+    fail AtlasError.missing_distance(center.name, unmeasured.name)
+  }
+
+  :places(
+    @places.filter(place => @distance(center, place) is some(distance) and distance <= radius)
+  )
+}

@@ -1,0 +1,43 @@
+import ./fixtures { City, cities, place_of, small_atlas }
+
+fn members(territory: Territory) -> List<City> {
+  City.all.filter(city => territory.has(place_of(city)))
+}
+
+test "a radius includes its center and its edge" {
+  chicago = place_of(:chicago)
+  expect members(cities.around(chicago, 0)) == [:chicago]
+  expect members(cities.around(chicago, 89)) == [:chicago, :evanston]
+  expect members(cities.around(chicago, 90)) == [:chicago, :evanston, :milwaukee]
+}
+
+test "a region belongs to one country" {
+  expect members(cities.region("Ireland", "Midwest")) == [:limerick]
+  expect members(cities.country("US")) == [:chicago, :evanston, :milwaukee, :boston]
+  expect cities.region("Ireland", "Northeast") fails :unknown_region("Ireland", "Northeast")
+  expect cities.country("USA") fails :unknown_country("USA")
+}
+
+test "names match whatever their case and outer spaces" {
+  var world = small_atlas()
+  world.add_place("Detroit", "MIDWEST ", "us")
+  expect world.region("US", "Midwest").has(world.place(" detroit"))
+  expect world.add_place("Boston", "East", "England") fails :repeated_place("Boston")
+  expect world.place("Paris") fails :unknown_place("Paris")
+}
+
+test "a missing distance only counts as far up to the stated bound" {
+  var world = Atlas.new(unlisted_farther_than: 100)
+  world.add_place("Cork", "South", "Ireland")
+  world.add_place("Sligo", "West", "Ireland")
+  cork = world.place("Cork")
+  expect world.around(cork, 100) == :places([cork])
+  expect world.around(cork, 101) fails :missing_distance("Cork", "Sligo")
+}
+
+test "a distance can't contradict another" {
+  var world = small_atlas()
+  chicago = place_of(:chicago)
+  expect world.add_distance(place_of(:evanston), chicago, 11) fails :conflicting_distance(_, _)
+  expect world.add_distance(chicago, chicago, 1) fails :conflicting_distance(_, _)
+}
