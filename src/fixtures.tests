@@ -1,5 +1,6 @@
 // A small world that the other tests share.
-import ./atlas { Atlas, Place }
+import ./atlas { Atlas, Distance, Place }
+import ./productions { Day, Days, Exclusivity, Guarantee, Premiere, Production, Run, Theater }
 
 // Both countries have a Midwest, to catch a region that's compared without its country.
 pub table City | region: Str | country: Str | milepost: Int {
@@ -27,3 +28,16 @@ pub fn small_atlas() -> Atlas {
 pub const cities: Atlas = small_atlas() catch _ { panic("the cities are consistent") }
 
 pub fn place_of(city: City) -> Place { cities.places[Int(city)] }
+
+pub fn run_in(city: City, opens: Day, closes: Day, premiere: Premiere? = none) -> Run {
+  Run { place: place_of(city), opens, closes, premiere }
+}
+
+pub fn exclusive(run: Run, radius: Distance, days_before: Days = 0, days_after: Days = 0) -> Run {
+  area = cities.around(run.place, radius)
+  Run { ..run, exclusivity: Exclusivity { area, days_before, days_after } }
+}
+
+pub fn staged_by(theater: Str, runs: [Run], guarantee: Guarantee = 0) -> Production {
+  Production { theater: Theater(theater), runs, guarantee }
+}

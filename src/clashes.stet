@@ -1,0 +1,55 @@
+// Why two productions can't both be licensed.
+import ./productions { Production, Run }
+import ./promises { can_coexist, shares_no_premiere }
+
+// Each is seen from our run's side.
+pub type Reason =
+  | loses_premiere
+  | destroys_premiere
+  | enters_exclusivity
+  | loses_exclusivity
+  | double_booking
+
+pub data Clash { reason: Reason, ours: Run, theirs: Run }
+
+// An exclusivity only binds other theaters, but any earlier run destroys a premiere.
+fn Reason.applies(self, ours: Run, theirs: Run, is_same_theater: Bool) -> Bool {
+  match self {
+    :loses_premiere => ours.loses_premiere_to(theirs)
+    :destroys_premiere => theirs.loses_premiere_to(ours)
+    :enters_exclusivity => not is_same_theater and theirs.excludes(ours)
+    :loses_exclusivity => not is_same_theater and ours.excludes(theirs)
+    :double_booking => is_same_theater
+      and ours.place == theirs.place
+      and ours.opens <= theirs.closes
+      and theirs.opens <= ours.closes
+  }
+}
+
+pub fn runs_clash(ours: Run, theirs: Run, is_same_theater: Bool) -> Bool {
+  Reason.all.any(reason => reason.applies(ours, theirs, is_same_theater))
+}
+
+pub fn are_compatible(a: Production, b: Production) -> Bool {
+  claim result == can_coexist(a, b)
+  claim if result { shares_no_premiere(a, b) }
+
+  is_same_theater = a.theater.is_same_as(b.theater)
+  a.runs.all(ours => b.runs.all(theirs => not runs_clash(ours, theirs, is_same_theater)))
+}
+
+pub fn between(request: Production, rival: Production) -> List<Clash> {
+  is_same_theater = request.theater.is_same_as(rival.theater)
+  var found = List<Clash>()
+  for ours in request.runs {
+    for theirs in rival.runs {
+      for reason in Reason.all {
+        if reason.applies(ours, theirs, is_same_theater) {
+          found.push(Clash { reason, ours, theirs })
+        }
+      }
+    }
+  }
+
+  found
+}

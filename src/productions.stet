@@ -1,0 +1,70 @@
+// What a theater asks for: one or more runs, and the promises that come with each.
+import time
+import unicode
+import ./atlas { Place, Territory }
+
+// A date, as `time.Date.day_number` gives it.
+pub type Day = time.DayNumber
+pub const last_day: Day = 2_932_896  // 9999-12-31
+
+// No period can be longer than the whole calendar.
+pub type Days = Int where 0 <= it <= 3_652_424
+
+pub type Money = Decimal(2)
+pub type Guarantee = Money where it >= 0
+
+pub type Theater { pub readonly name: Text, pub readonly key: Text }
+
+pub fn Theater.new(name: Str) -> Theater { Theater { name, key: unicode.name_key(name) } }
+
+pub fn Theater.is_same_as(self, other: Theater) -> Bool { @key == other.key }
+
+pub type Premiere = world | national | regional
+
+// No other theater may play in the area during the run, or for these days on either side of it.
+pub data Exclusivity { area: Territory, days_before: Days = 0, days_after: Days = 0 }
+
+// A stay in one place, which includes both its opening day and its closing day.
+pub data Run {
+  place: Place,
+  opens: Day,
+  closes: Day,
+  premiere: Premiere? = none,
+  exclusivity: Exclusivity? = none,
+} where opens <= closes
+
+// A tour has a run for each stop, and is licensed whole or not at all.
+pub data Production { theater: Theater, runs: List<Run>, guarantee: Guarantee = 0 }
+  where runs.size > 0, keeps_own_premieres(runs)
+
+// Whether the other run plays on a day and in a place that this run reserves.
+pub fn Run.excludes(self, other: Run) -> Bool {
+  terms = @exclusivity else return false
+  terms.area.has(other.place)
+    and other.closes >= @opens - terms.days_before
+    and other.opens <= @closes + terms.days_after
+}
+
+// Whether this run is billed as the first in a territory that includes the place.
+pub fn Run.is_premiere_for(self, place: Place) -> Bool {
+  premiere = @premiere else return false
+  match premiere {
+    :world => true
+    :national => place.country == @place.country
+    :regional => place.country == @place.country and place.region == @place.region
+  }
+}
+
+// A shared opening day counts, since neither run could then be called the first.
+pub fn Run.loses_premiere_to(self, other: Run) -> Bool {
+  @is_premiere_for(other.place) and other.opens <= @opens
+}
+
+// A tour's earlier stop destroys a premiere just as a rival's run does.
+pub fn keeps_own_premieres(runs: [Run]) -> Bool {
+  every i in 0..runs.size {
+    every j in 0..runs.size { i == j or not runs[i].loses_premiere_to(runs[j]) }
+  }
+}
+
+pub fn Production.opens_before(self, day: Day) -> Bool { @runs.any(run => run.opens < day) }

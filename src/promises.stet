@@ -1,0 +1,58 @@
+// The spec's promises, stated for the proofs. They repeat the rules in their own words on purpose,
+// so that a slip in the code can't change them too.
+import ./productions { Production, Run }
+
+// Whether the visitor plays on any day that the owner has reserved, inside the owner's area.
+pub spec fn trespasses(visitor: Run, owner: Run) -> Bool {
+  terms = owner.exclusivity else return false
+  first_shared_day = max(visitor.opens, owner.opens - terms.days_before)
+  last_shared_day = min(visitor.closes, owner.closes + terms.days_after)
+  terms.area.has(visitor.place) and first_shared_day <= last_shared_day
+}
+
+// Whether the billed run's premiere, if it has one, is still true when the other run is staged.
+pub spec fn premiere_survives(billed: Run, other: Run) -> Bool {
+  if billed.premiere is none or billed.opens < other.opens { return true }
+  if other.place.country != billed.place.country { return billed.premiere != :world }
+  billed.premiere == :regional and other.place.region != billed.place.region
+}
+
+// Whether staging `other` leaves every promise that was made to `promised` intact.
+pub spec fn honors(other: Production, promised: Production) -> Bool {
+  every run in promised.runs {
+    every other_run in other.runs {
+      premiere_survives(run, other_run)
+        and (other.theater.key == promised.theater.key or not trespasses(other_run, run))
+    }
+  }
+}
+
+// Whether both runs are billed as the very same premiere, whatever their dates.
+pub spec fn is_same_premiere(a: Run, b: Run) -> Bool {
+  match (a.premiere, b.premiere) {
+    (some(:world), some(:world)) => true
+    (some(:national), some(:national)) => a.place.country == b.place.country
+    (some(:regional), some(:regional)) =>
+      a.place.country == b.place.country and a.place.region == b.place.region
+    else => false
+  }
+}
+
+pub spec fn shares_no_premiere(a: Production, b: Production) -> Bool {
+  every run in a.runs {
+    every other_run in b.runs { not is_same_premiere(run, other_run) }
+  }
+}
+
+// Whether one theater would be licensed twice for the same place and day.
+pub spec fn is_double_booked(a: Production, b: Production) -> Bool {
+  a.theater.key == b.theater.key and any run in a.runs {
+    any other in b.runs {
+      run.place == other.place and max(run.opens, other.opens) <= min(run.closes, other.closes)
+    }
+  }
+}
+
+pub spec fn can_coexist(a: Production, b: Production) -> Bool {
+  honors(a, b) and honors(b, a) and not is_double_booked(a, b)
+}
