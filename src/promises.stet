@@ -1,6 +1,7 @@
 // The spec's promises, stated for the proofs. They repeat the rules in their own words on purpose,
 // so that a slip in the code can't change them too.
-import ./productions { Production, Run }
+import ./productions { Day, Production, Run }
+import ./rights { Right }
 
 // Whether the visitor plays on any day that the owner has reserved, inside the owner's area.
 pub spec fn trespasses(visitor: Run, owner: Run) -> Bool {
@@ -55,4 +56,9 @@ pub spec fn is_double_booked(a: Production, b: Production) -> Bool {
 
 pub spec fn can_coexist(a: Production, b: Production) -> Bool {
   honors(a, b) and honors(b, a) and not is_double_booked(a, b)
+}
+
+pub spec fn must_ask_first(right: Right, request: Production, today: Day) -> Bool {
+  if right.is_declined or right.holder.key == request.theater.key { return false }
+  today <= (right.expires else today) and any run in request.runs { right.territory.has(run.place) }
 }
