@@ -1,14 +1,61 @@
 // Finds the most valuable set of candidates in which no two are rivals. That's a maximum-weight
 // independent set, so the search is exact but takes exponential time at worst.
+part proofs/search
 
 // Candidates are known by their positions in a list. Rivalry has to be mutual.
 pub data Candidate { worth: Int, rivals: List<Size> } where worth >= 0
 
 type Choice { worth: i128 = 0, members: List<Size> = [] }
 
+pub spec fn is_mutual(candidates: [Candidate]) -> Bool {
+  every at, candidate in candidates {
+    every rival in candidate.rivals {
+      rival < candidates.size and rival != at and candidates[rival].rivals.has(at)
+    }
+  }
+}
+
+pub spec fn are_rivals(candidates: [Candidate], a: Int, b: Int) -> Bool {
+  0 <= a < candidates.size and candidates[a].rivals.has(b)
+}
+
+pub spec fn has_no_rivals(candidates: [Candidate], members: [Size]) -> Bool {
+  every a in members {
+    every b in members { not are_rivals(candidates, a, b) }
+  }
+}
+
+// The total worth of the members that are open.
+pub spec fn worth_among(candidates: [Candidate], open: [Size], members: [Size]) -> Int {
+  range_list(0, candidates.size).sum(at => share(candidates, open, members, at))
+}
+
+pub spec fn share(candidates: [Candidate], open: [Size], members: [Size], at: Int) -> Int {
+  if 0 <= at < candidates.size and open.has(at) and members.has(at) {
+    candidates[at].worth
+  } else {
+    0
+  }
+}
+
+// Whether no set of open candidates without rivals is worth more than these members.
+pub spec fn is_best(candidates: [Candidate], open: [Size], members: [Size]) -> Bool {
+  members.all(at => open.has(at))
+    and has_no_rivals(candidates, members)
+    and every other: List<Size> {
+      if has_no_rivals(candidates, other) {
+        worth_among(candidates, open, other) <= worth_among(candidates, open, members)
+      }
+    }
+}
+
 // Returns the chosen positions in ascending order. Among sets of equal worth it prefers the larger,
 // and then the one that has the earliest candidate on which they differ.
 pub fn best_set(candidates: [Candidate], eligible: [Size]) -> List<Size> {
+  require every at in eligible { at < candidates.size }
+  proved require is_mutual(candidates)
+  claim is_best(candidates, eligible, result)
+
   var search = Search { candidates }
   search.best_among(eligible).members
 }
@@ -20,23 +67,37 @@ fn Choice.beats(self, other: Choice) -> Bool {
 }
 
 fn Choice.joined(self, other: Choice) -> Choice {
+  claim is_union(result, self, other)
+
   Choice { worth: @worth + other.worth, members: (@members + other.members).sorted() }
 }
 
 type Search { candidates: [Candidate], solved: Map<List<Size>, Choice> = Map() }
+  claim is_mutual(@candidates)
+  claim every group, choice in @solved { solves(@candidates, group, choice) }
 
 // Groups with no rivalry between them are solved apart, so their costs add and don't multiply.
 fn Search.best_among(edit self, open: [Size]) -> Choice {
+  proved require every at in open { at < @candidates.size }
+  claim @candidates == old @candidates
+  claim solves(@candidates, open, result)
+
   start = open.first() else return Choice {}
   linked = linked_to(start, @candidates, open)
   group = open.filter(at => linked.has(at))
   rest = open.filter(at => not linked.has(at))
   in_group = @best_in_group(group)
   in_rest = @best_among(rest)
-  in_group.joined(in_rest)
+  best = in_group.joined(in_rest)
+  proof separate_groups(@candidates, open, group, rest, in_group, in_rest, best)
+  best
 }
 
 fn Search.best_in_group(edit self, group: [Size]) -> Choice {
+  proved require every at in group { at < @candidates.size }
+  claim @candidates == old @candidates
+  claim solves(@candidates, group, result)
+
   if @solved.get(group) is some(known) { return known }
 
   // Deciding the most contested candidate first breaks the group up soonest.
@@ -46,20 +107,48 @@ fn Search.best_in_group(edit self, group: [Size]) -> Choice {
   others = group.filter(at => at != pivot)
   friends = others.filter(at => not @candidates[pivot].rivals.has(at))
   alone = Choice { worth: @candidates[pivot].worth, members: [pivot] }
-  with_pivot = alone.joined(@best_among(friends))
+  in_friends = @best_among(friends)
+  with_pivot = alone.joined(in_friends)
   without_pivot = @best_among(others)
 
   best = if with_pivot.beats(without_pivot) { with_pivot } else { without_pivot }
+  proof taking_pivot(@candidates, group, pivot, friends, in_friends, with_pivot)
+  proof leaving_pivot(@candidates, group, pivot, others, without_pivot)
+  prove solves(@candidates, group, best)
   @solved[group] = best
   best
 }
 
 // Returns `start`, and every open candidate that a chain of open rivals leads to from it.
 fn linked_to(start: Size, candidates: [Candidate], open: [Size]) -> List<Size> {
+  claim every a in result {
+    every b in open {
+      if are_rivals(candidates, a, b) { result.has(b) }
+    }
+  }
+
   var linked: List<Size> = [start], waiting = Set.of(open), visited = 0
   _ = waiting.swap_remove(start)
   while visited < linked.size {
-    for rival in candidates[linked[visited]].rivals {
+    invariant every at in open { waiting.has(at) or linked.has(at) }
+    invariant every i in 0..visited {
+      every b in open {
+        if are_rivals(candidates, linked[i], b) { not waiting.has(b) }
+      }
+    }
+
+    member = linked[visited]
+    for done, rival in candidates[member].rivals {
+      invariant visited < linked.size and linked[visited] == member
+      invariant every at in open { waiting.has(at) or linked.has(at) }
+      invariant every i in 0..visited {
+        every b in open {
+          if are_rivals(candidates, linked[i], b) { not waiting.has(b) }
+        }
+      }
+
+      invariant every seen in candidates[member].rivals[..done] { not waiting.has(seen) }
+
       if waiting.swap_remove(rival) { linked.push(rival) }
     }
 
