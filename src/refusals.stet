@@ -1,0 +1,23 @@
+// Why a request doesn't fit beside the productions that are going ahead.
+import ./clashes { Clash }
+import ./productions { Day, Production }
+
+// `held` is a pending request whose dates are being kept for it.
+pub type Standing = licensed | offered | held
+
+pub data Booking { production: Production, standing: Standing }
+
+pub data Obstacle { rival: Booking, clashes: List<Clash> }
+
+pub data Refusal { opens_in_the_past: Bool, obstacles: List<Obstacle> }
+
+pub fn explain(request: Production, bookings: [Booking], today: Day) -> Refusal {
+  rivals = bookings.filter(booking => not clashes.are_compatible(request, booking.production))
+  Refusal {
+    opens_in_the_past: request.opens_before(today),
+    obstacles: rivals.map(rival => Obstacle {
+      rival,
+      clashes: clashes.between(request, rival.production),
+    }),
+  }
+}
