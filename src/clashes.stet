@@ -1,5 +1,5 @@
 // Why two productions can't both be licensed.
-import ./productions { Production, Run }
+import ./productions { Day, Production, Run }
 import ./promises { can_coexist, shares_no_premiere }
 
 // Each is seen from our run's side.
@@ -36,6 +36,11 @@ pub fn are_compatible(a: Production, b: Production) -> Bool {
 
   is_same_theater = a.theater.is_same_as(b.theater)
   a.runs.all(ours => b.runs.all(theirs => not runs_clash(ours, theirs, is_same_theater)))
+}
+
+// Whether the request could still be licensed, beside all that's booked.
+pub fn fits(request: Production, booked: [Production], today: Day) -> Bool {
+  not request.opens_before(today) and booked.all(rival => are_compatible(request, rival))
 }
 
 pub fn between(request: Production, rival: Production) -> List<Clash> {

@@ -1,18 +1,14 @@
 // Chooses which requests get their dates.
-import ./clashes { are_compatible }
+import ./clashes { are_compatible, fits }
 import ./productions { Day, Production }
 import ./search { Candidate }
 
 // Returns the positions of the compatible requests with the largest total guarantee. A tie goes to
 // the set with more requests, and then to the request that's listed first.
 pub fn choose(requests: [Production], licensed: [Production], today: Day) -> List<Size> {
-  eligible = positions(requests).filter(at => is_eligible(requests[at], licensed, today))
+  eligible = positions(requests).filter(at => fits(requests[at], licensed, today))
   candidates = List.filled_by(requests.size, at => candidate(requests, at))
   search.best_set(candidates, eligible)
-}
-
-fn is_eligible(request: Production, licensed: [Production], today: Day) -> Bool {
-  not request.opens_before(today) and licensed.all(license => are_compatible(request, license))
 }
 
 fn candidate(requests: [Production], at: Size) -> Candidate {

@@ -5,7 +5,6 @@ import ./atlas { Place, Territory }
 
 // A date, as `time.Date.day_number` gives it.
 pub type Day = time.DayNumber
-pub const last_day: Day = 2_932_896  // 9999-12-31
 
 // No period can be longer than the whole calendar.
 pub type Days = Int where 0 <= it <= 3_652_424
@@ -68,3 +67,15 @@ pub fn keeps_own_premieres(runs: [Run]) -> Bool {
 }
 
 pub fn Production.opens_before(self, day: Day) -> Bool { @runs.any(run => run.opens < day) }
+
+// Whether every run would still be on the calendar, which covers the years 0 to 9999.
+pub fn Production.can_move(self, shift: Int) -> Bool {
+  @runs.all(run => Day.of(run.opens + shift) is not none and Day.of(run.closes + shift) is not none)
+}
+
+pub fn Production.moved(self, shift: Int) -> Production {
+  require @can_move(shift)
+
+  runs = @runs.map(run => Run { ..run, opens: run.opens + shift, closes: run.closes + shift })
+  Production { ..self, runs }
+}

@@ -1,4 +1,5 @@
-// Why a request doesn't fit beside the productions that are going ahead.
+// Why a request doesn't fit beside the productions that are going ahead, and what would.
+import ./alternatives { Alternative }
 import ./clashes { Clash }
 import ./productions { Day, Production }
 
@@ -9,15 +10,21 @@ pub data Booking { production: Production, standing: Standing }
 
 pub data Obstacle { rival: Booking, clashes: List<Clash> }
 
-pub data Refusal { opens_in_the_past: Bool, obstacles: List<Obstacle> }
+pub data Refusal {
+  opens_in_the_past: Bool,
+  obstacles: List<Obstacle>,
+  nearest: Alternative?,  // This is none if no dates would work on the requested terms.
+}
 
 pub fn explain(request: Production, bookings: [Booking], today: Day) -> Refusal {
   rivals = bookings.filter(booking => not clashes.are_compatible(request, booking.production))
+  booked = bookings.map(booking => booking.production)
   Refusal {
     opens_in_the_past: request.opens_before(today),
     obstacles: rivals.map(rival => Obstacle {
       rival,
       clashes: clashes.between(request, rival.production),
     }),
+    nearest: alternatives.nearest_dates(request, booked, today),
   }
 }

@@ -1,0 +1,52 @@
+// Finds the nearest dates on which a request would fit beside what's already booked.
+import ./clashes { fits }
+import ./productions { Day, Days, Production, Run }
+
+// `shift` is how many days later than requested the production is, or earlier if it's negative.
+pub data Alternative { shift: Int, production: Production }
+
+// Moves all of the request's runs together by as few days as possible, and keeps all of its terms.
+// Later dates win a tie, since they leave more time to prepare.
+pub fn nearest_dates(request: Production, booked: [Production], today: Day) -> Alternative? {
+  workable = shifts_to_try(request, booked, today)
+    .filter(shift => fits_when_moved(request, shift, booked, today))
+  shift = try workable.min_by(shift => (shift.abs(), -shift))
+  Alternative { shift, production: request.moved(shift) }
+}
+
+pub fn fits_when_moved(request: Production, shift: Int, booked: [Production], today: Day) -> Bool {
+  request.can_move(shift) and fits(request.moved(shift), booked, today)
+}
+
+// If a request has to move at all, the nearest dates put one of its runs right against today or
+// against a booked run. So only those shifts need trying, however far apart the dates are.
+fn shifts_to_try(request: Production, booked: [Production], today: Day) -> List<Int> {
+  var shifts: List<Int> = [0]
+  for ours in request.runs {
+    shifts.push(today - ours.opens)
+    for rival in booked {
+      for theirs in rival.runs { shifts.extend(shifts_just_clear_of(ours, theirs)) }
+    }
+  }
+
+  shifts
+}
+
+fn shifts_just_clear_of(ours: Run, theirs: Run) -> [Int; 8] {
+  same_opening = theirs.opens - ours.opens
+  just_before = theirs.opens - ours.closes - 1
+  just_after = theirs.closes - ours.opens + 1
+  [
+    same_opening - 1,
+    same_opening + 1,
+    just_before,
+    just_before - days_before(theirs),
+    just_before - days_after(ours),
+    just_after,
+    just_after + days_after(theirs),
+    just_after + days_before(ours),
+  ]
+}
+
+fn days_before(run: Run) -> Days { run.exclusivity?.days_before else 0 }
+fn days_after(run: Run) -> Days { run.exclusivity?.days_after else 0 }

@@ -1,0 +1,51 @@
+import ./fixtures { exclusive, run_in, staged_by }
+
+fn shift_for(runs: [Run], rival_runs: [Run], today: Day = 0) -> Int? {
+  booked = rival_runs.map(run => staged_by("Rival", [run]))
+  nearest_dates(staged_by("Ours", runs), booked, today)?.shift
+}
+
+test "a run moves to the nearer side of an exclusivity, and later in a tie" {
+  owner = exclusive(run_in(:chicago, 100, 120), 50, days_before: 10, days_after: 30)
+  expect shift_for([run_in(:evanston, 114, 124)], [owner]) == -35
+  expect shift_for([run_in(:evanston, 115, 125)], [owner]) == 36
+  expect shift_for([run_in(:milwaukee, 115, 125)], [owner]) == 0
+}
+
+test "a run takes its own exclusivity with it" {
+  ours = exclusive(run_in(:chicago, 100, 120), 50, days_before: 10, days_after: 30)
+  expect shift_for([ours], [run_in(:evanston, 145, 200)]) == -6
+  expect shift_for([ours], [run_in(:evanston, 50, 92)]) == 3
+}
+
+test "no suggested run opens in the past" {
+  owner = exclusive(run_in(:chicago, 100, 200), 50)
+  expect shift_for([run_in(:evanston, 95, 100)], [owner], today: 94) == -1
+  expect shift_for([run_in(:evanston, 95, 100)], [owner], today: 95) == 106
+  expect shift_for([run_in(:evanston, 5, 10)], [], today: 20) == 15
+}
+
+test "a run can fill an exact gap" {
+  owners = [exclusive(run_in(:chicago, 0, 99), 0), exclusive(run_in(:chicago, 110, 300), 0)]
+  expect shift_for([run_in(:chicago, 50, 59)], owners) == 50
+  expect shift_for([run_in(:chicago, 50, 60)], owners) == 251
+}
+
+test "a tour moves as one, until every stop is clear" {
+  owners = [exclusive(run_in(:chicago, 0, 19), 0), exclusive(run_in(:boston, 40, 49), 0)]
+  expect shift_for([run_in(:chicago, 10, 14), run_in(:boston, 30, 34)], owners) == 20
+}
+
+test "a premiere has to move ahead of its rivals, and can't if it's been promised" {
+  ours = run_in(:chicago, 50, 60, :national)
+  expect shift_for([ours], [run_in(:boston, 20, 30)]) == -31
+  expect shift_for([ours], [run_in(:boston, 20, 30, :national)]) is none
+  expect shift_for([ours], [run_in(:limerick, 70, 80, :world)]) == 21
+}
+
+test "no suggested run closes after the year 9999" {
+  last_day = 2_932_896
+  owner = exclusive(run_in(:chicago, 0, last_day - 5), 0)
+  expect shift_for([run_in(:chicago, 0, 4)], [owner]) == last_day - 4
+  expect shift_for([run_in(:chicago, 0, 5)], [owner]) is none
+}
