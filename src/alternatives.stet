@@ -1,6 +1,6 @@
 // Finds the nearest dates on which a request would fit beside what's already booked.
 import ./clashes { fits }
-import ./productions { Day, Days, Production, Run }
+import ./productions { Day, Days, Premiere, Production, Run }
 
 // `shift` is how many days later than requested the production is, or earlier if it's negative.
 pub data Alternative { shift: Int, production: Production }
@@ -12,6 +12,37 @@ pub fn nearest_dates(request: Production, booked: [Production], today: Day) -> A
     .filter(shift => fits_when_moved(request, shift, booked, today))
   shift = try workable.min_by(shift => (shift.abs(), -shift))
   Alternative { shift, production: request.moved(shift) }
+}
+
+// Returns the nearest dates for a theater that will accept a lesser premiere, or none. On those
+// dates each run gets the best billing that's left, up to the one that it asked for.
+pub fn nearest_with_any_billing(
+  request: Production,
+  booked: [Production],
+  today: Day,
+) -> Alternative? {
+  unbilled = Production { ..request, runs: request.runs.map(run => Run { ..run, premiere: none }) }
+  var found = try nearest_dates(unbilled, booked, today)
+  for stop, run in request.runs {
+    found.production = with_best_billing(found.production, stop, run.premiere, booked, today)
+  }
+
+  found
+}
+
+fn with_best_billing(
+  production: Production,
+  stop: Size,
+  wanted: Premiere?,
+  booked: [Production],
+  today: Day,
+) -> Production {
+  premiere = wanted else return production
+  var runs = production.runs
+  runs[stop].premiere = premiere
+  billed = Production { ..production, runs }
+  if fits(billed, booked, today) { return billed }
+  with_best_billing(production, stop, premiere.narrower(), booked, today)
 }
 
 pub fn fits_when_moved(request: Production, shift: Int, booked: [Production], today: Day) -> Bool {

@@ -49,3 +49,22 @@ test "no suggested run closes after the year 9999" {
   expect shift_for([run_in(:chicago, 0, 4)], [owner]) == last_day - 4
   expect shift_for([run_in(:chicago, 0, 5)], [owner]) is none
 }
+
+test "a lost premiere falls back to the best billing that's left" {
+  request = staged_by("Ours", [run_in(:chicago, 50, 60, :world)])
+  for (rival_run, expected) in [
+    (run_in(:limerick, 10, 20, :world), run_in(:chicago, 50, 60, :national)),
+    (run_in(:boston, 10, 20, :world), run_in(:chicago, 50, 60, :regional)),
+    (run_in(:milwaukee, 55, 70, :world), run_in(:chicago, 56, 66)),
+  ] {
+    found = nearest_with_any_billing(request, [staged_by("Rival", [rival_run])], 0)
+    expect found?.production == staged_by("Ours", [expected])
+  }
+}
+
+test "a tour keeps the premieres that it hasn't lost, and gains none" {
+  abroad = run_in(:limerick, 70, 75, :regional)
+  request = staged_by("Tour", [run_in(:chicago, 50, 60, :regional), abroad])
+  found = nearest_with_any_billing(request, [staged_by("Rival", [run_in(:evanston, 1, 2)])], 0)
+  expect found?.production == staged_by("Tour", [run_in(:chicago, 50, 60), abroad])
+}

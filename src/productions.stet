@@ -20,6 +20,15 @@ pub fn Theater.is_same_as(self, other: Theater) -> Bool { @key == other.key }
 
 pub type Premiere = world | national | regional
 
+// The next best billing.
+pub fn Premiere.narrower(self) -> Premiere? {
+  match self {
+    :world => :national
+    :national => :regional
+    :regional => none
+  }
+}
+
 // No other theater may play in the area during the run, or for these days on either side of it.
 pub data Exclusivity { area: Territory, days_before: Days = 0, days_after: Days = 0 }
 

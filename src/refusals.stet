@@ -13,18 +13,27 @@ pub data Obstacle { rival: Booking, clashes: List<Clash> }
 pub data Refusal {
   opens_in_the_past: Bool,
   obstacles: List<Obstacle>,
-  nearest: Alternative?,  // This is none if no dates would work on the requested terms.
+  nearest: Alternative?,              // This is none if no dates would work on the requested terms.
+  with_lesser_billing: Alternative?,  // This is only given if it's nearer than `nearest`.
 }
 
 pub fn explain(request: Production, bookings: [Booking], today: Day) -> Refusal {
   rivals = bookings.filter(booking => not clashes.are_compatible(request, booking.production))
   booked = bookings.map(booking => booking.production)
+  nearest = alternatives.nearest_dates(request, booked, today)
+  rebilled = alternatives.nearest_with_any_billing(request, booked, today)
   Refusal {
     opens_in_the_past: request.opens_before(today),
     obstacles: rivals.map(rival => Obstacle {
       rival,
       clashes: clashes.between(request, rival.production),
     }),
-    nearest: alternatives.nearest_dates(request, booked, today),
+    nearest,
+    with_lesser_billing: if_nearer(rebilled, nearest),
   }
+}
+
+fn if_nearer(candidate: Alternative?, other: Alternative?) -> Alternative? {
+  found = try candidate
+  if other is some(rival) and rival.shift.abs() <= found.shift.abs() { none } else { found }
 }

@@ -73,3 +73,10 @@ test "a request may open today, but not yesterday" {
   expect outcomes(Case { ..contested(), today: 70 }) == ["turned down", "offered"]
   expect outcomes(Case { ..contested(), today: 71 }) == ["turned down", "turned down"]
 }
+
+test "a theater that loses the world premiere is told what it could still have" {
+  :turned_down(refusal) = settle(contested()).decisions[0].verdict else panic("it was outbid")
+  expect refusal.nearest is none
+  expect refusal.with_lesser_billing?.production
+    == staged_by("Small", [run_in(:chicago, 71, 81, :regional)], 100)
+}
