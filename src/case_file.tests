@@ -1,0 +1,86 @@
+const sample = `
+  {
+    "places": {"US": {"Midwest": ["Chicago", "Evanston"], "Northeast": ["Boston"]}},
+    "distances": [["Evanston", "Chicago", 14]],
+    "unlisted_farther_than": 200,
+    "licensed": [
+      {"theater": "Past", "runs": [{"place": "Boston", "opens": "1969-12-30", "closes": "1969-12-31"}]}
+    ],
+    "rights": [{"holder": "Harbor", "territory": "world", "expires": "1970-01-05", "declined": true}],
+    "requests": [{"theater": "Lake", "guarantee": 1200.50, "runs": [
+      {"place": "chicago", "opens": "1970-01-11", "closes": "1970-01-21", "premiere": "regional",
+       "exclusive": {"radius": 50, "days_before": 3, "days_after": 7}},
+      {"place": "Boston", "opens": "1970-01-02", "closes": "1970-01-03"}
+    ]}]
+  }
+  `
+
+fn edited(from: Str, to: Str) -> Case { parse(sample.replace(from, to), 0) }
+
+fn problem(from: Str, to: Str) -> Text {
+  _ = edited(from, to) catch e { return e.message }
+  "accepted"
+}
+
+test "every field reaches the case" {
+  case = parse(sample, 1)
+  request = case.requests[0]
+  run = request.runs[0]
+  expect case.today == 1 and case.licensed[0].runs[0].closes == -1
+  expect case.rights
+    == [Right { holder: Theater("Harbor"), territory: :world, expires: 4, is_declined: true }]
+  expect request.theater.name == "Lake" and request.guarantee == 1200.50 and request.runs.size == 2
+  expect run.place.name == "Chicago" and run.place.region == "Midwest" and run.place.country == "US"
+  expect run.opens == 10 and run.closes == 20 and run.premiere == :regional
+  expect run.exclusivity is some(Exclusivity { area: :places(area), days_before: 3, days_after: 7 })
+    and area.map(place => place.name) == ["Chicago", "Evanston"]
+}
+
+test "a right's territory can be a country, a region or a radius" {
+  expect edited(`"world"`, `{"country": "us"}`).rights[0].territory == :country("US")
+  expect edited(`"world"`, `{"region": ["US", "midwest"]}`).rights[0].territory
+    == :region("US", "Midwest")
+  expect edited(`"world"`, `{"around": ["Evanston", 13]}`).rights[0].territory is :places([only])
+    and only.name == "Evanston"
+}
+
+test "a case that makes no sense is refused, and the message says where" {
+  expect problem(`"chicago"`, `"Chicgo"`) == "Lake: there's no place called Chicgo"
+  expect problem(`"radius": 50`, `"radius": 201`)
+    == "Lake: the distance from Chicago to Boston is needed"
+  expect problem("1970-01-21", "1970-01-10") == "Lake: the run in chicago closes before it opens"
+  expect problem("regional", "national")
+    == "Lake: a premiere must open before the tour's other stops in its territory"
+  expect problem(`"licensed": [`, `"licensed": [{"theater": "Idle", "runs": []},`)
+    == "Idle: a production needs at least one run"
+  expect problem(`["Boston"]`, `["Boston", "CHICAGO"]`) == "places: two places are called CHICAGO"
+  expect problem("14]", `14], ["Chicago", "Evanston", 15]`)
+    == "distances: there are two different distances from Chicago to Evanston"
+  expect problem(`"world"`, `{"country": "USA"}`)
+    == "the right of Harbor: no place is in a country called USA"
+}
+
+test "a misspelled field or a value out of range is refused by name" {
+  expect problem("exclusive", "exclusiv").contains("exclusiv")
+  expect problem(`"guarantee": 1200.50,`, "").contains("guarantee")
+  expect problem("1200.50", each("-1", "0.001", "1e30")).contains("guarantee")
+  expect problem(`"days_after": 7`, `"days_after": -7`).contains("days_after")
+  expect problem(`"radius": 50`, `"radius": -1`).contains("radius")
+  expect problem("1970-01-21", "1970-02-30").contains("closes")
+  expect problem("Lake", each(" ", `La\nke`, `La\u001bke`)).contains("theater")
+}
+
+test "guarantees that can't be added up are refused" {
+  runs = `[{"place": "Boston", "opens": "1970-02-01", "closes": "1970-02-02"}]`
+  richest =
+    `"requests": [{"theater": "Rich", "guarantee": 92233720368547758, "runs": ` + runs + "},"
+  expect problem(`"requests": [`, richest) == "requests: the guarantees are too large to add up"
+}
+
+test "a damaged file is refused or settled, and never panics" (position: u16, byte: u8?) {
+  var source = copy sample.bytes
+  at = Int(position) % source.size
+  if byte is some(new_byte) { source[at] = new_byte } else { source.truncate(at) }
+  case = parse(source, 0) catch _ { return }
+  expect settlement.settle(case).decisions.size == case.requests.size
+}
