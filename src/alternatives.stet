@@ -24,25 +24,19 @@ pub fn nearest_with_any_billing(
   unbilled = Production { ..request, runs: request.runs.map(run => Run { ..run, premiere: none }) }
   var found = try nearest_dates(unbilled, booked, today)
   for stop, run in request.runs {
-    found.production = with_best_billing(found.production, stop, run.premiere, booked, today)
+    wanted = run.premiere else continue
+    billings = wanted.and_lesser().map(premiere => billed(found.production, stop, premiere))
+    best = billings.first_where(billing => fits(billing, booked, today)) else continue
+    found.production = best
   }
 
   found
 }
 
-fn with_best_billing(
-  production: Production,
-  stop: Size,
-  wanted: Premiere?,
-  booked: [Production],
-  today: Day,
-) -> Production {
-  premiere = wanted else return production
+fn billed(production: Production, stop: Size, premiere: Premiere) -> Production {
   var runs = production.runs
   runs[stop].premiere = premiere
-  billed = Production { ..production, runs }
-  if fits(billed, booked, today) { return billed }
-  with_best_billing(production, stop, premiere.narrower(), booked, today)
+  Production { ..production, runs }
 }
 
 pub fn fits_when_moved(request: Production, shift: Int, booked: [Production], today: Day) -> Bool {

@@ -20,12 +20,12 @@ pub fn Theater.is_same_as(self, other: Theater) -> Bool { @key == other.key }
 
 pub type Premiere = world | national | regional
 
-// The next best billing.
-pub fn Premiere.narrower(self) -> Premiere? {
+// This premiere and those with smaller territories, best first.
+pub fn Premiere.and_lesser(self) -> List<Premiere> {
   match self {
-    :world => :national
-    :national => :regional
-    :regional => none
+    :world => [:world, :national, :regional]
+    :national => [:national, :regional]
+    :regional => [:regional]
   }
 }
 
