@@ -1,0 +1,174 @@
+// A slow, plain model of the spec, which tries every set of requests and every day. It uses the
+// library's records but none of its rules.
+import random
+import ./alternatives { Alternative }
+import ./atlas { Place, Territory }
+import ./fixtures { City, cities, exclusive, run_in, staged_by }
+import ./productions { Money, Premiere, Production, Run, Theater }
+import ./refusals { Refusal }
+import ./rights { Right }
+import ./settlement { Case }
+
+// Every generated date and exclusion period lies well within this many days of every other.
+const horizon = 70
+
+fn covers(territory: Territory, place: Place) -> Bool {
+  territory is :world
+    or territory == :country(place.country)
+    or territory == :region(place.country, place.region)
+    or (territory is :places(listed) and listed.has(place))
+}
+
+fn spoils(other: Run, billed: Run) -> Bool {
+  territory: Territory = match billed.premiere {
+    none => return false
+    some(:world) => :world
+    some(:national) => :country(billed.place.country)
+    some(:regional) => :region(billed.place.country, billed.place.region)
+  }
+
+  covers(territory, other.place) and not billed.opens < other.opens
+}
+
+fn plays_during(run: Run, first: Int, last: Int) -> Bool {
+  any day in run.opens..run.closes + 1 { first <= day <= last }
+}
+
+fn harms(a: Production, b: Production) -> Bool {
+  a.runs.any(run => b.runs.any(victim => {
+    if spoils(run, victim) { return true }
+    if a.theater.name == b.theater.name {
+      return run.place == victim.place and plays_during(run, victim.opens, victim.closes)
+    }
+
+    victim.exclusivity is some(terms)
+      and covers(terms.area, run.place)
+      and plays_during(run, victim.opens - terms.days_before, victim.closes + terms.days_after)
+  }))
+}
+
+fn works(request: Production, others: [Production], today: Int) -> Bool {
+  request.runs.all(run => run.opens >= today)
+    and others.all(other => not harms(request, other) and not harms(other, request))
+}
+
+fn best_lineup(case: Case) -> List<Size> {
+  var lineups: List<List<Size>> = [[]]
+  for at, request in case.requests {
+    lineups = lineups.flat_map(lineup => {
+      var options: List<List<Size>> = [lineup]
+      if works(request, going_ahead(case, lineup), case.today) { options.insert(0, lineup + [at]) }
+      options
+    })
+  }
+
+  lineups.sort_by(lineup => (-lineup.sum(at => case.requests[at].guarantee.units), -lineup.size))
+  lineups[0]
+}
+
+fn going_ahead(case: Case, lineup: [Size]) -> List<Production> {
+  case.licensed + lineup.map(at => case.requests[at])
+}
+
+fn nearest(request: Production, others: [Production], today: Int) -> Alternative? {
+  for distance in 0..horizon {
+    for shift in [distance, -distance] {
+      runs =
+        request.runs.map(run => Run { ..run, opens: run.opens + shift, closes: run.closes + shift })
+      production = Production { ..request, runs }
+      if works(production, others, today) { return Alternative { shift, production } }
+    }
+  }
+
+  none
+}
+
+fn expect_refusal(refusal: Refusal, request: Production, others: [Production], today: Int) {
+  rivals = others.filter(other => harms(request, other) or harms(other, request))
+  expect refusal.obstacles.map(obstacle => obstacle.rival.production) == rivals
+  expect refusal.obstacles.all(obstacle => not obstacle.clashes.is_empty())
+  expect refusal.opens_in_the_past == not works(request, [], today)
+  expect refusal.opens_in_the_past or not rivals.is_empty()
+  expect refusal.nearest == nearest(request, others, today)
+
+  unbilled = Production { ..request, runs: request.runs.map(run => Run { ..run, premiere: none }) }
+  fallback = nearest(unbilled, others, today) else panic("it can always follow all the others")
+  is_nearer = fallback.shift.abs() < (refusal.nearest?.shift else horizon).abs()
+  expect (refusal.with_lesser_billing is not none) == is_nearer
+  if refusal.with_lesser_billing is some(rebilled) {
+    expect rebilled.shift == fallback.shift and works(rebilled.production, others, today)
+  }
+}
+
+fn expect_as_modeled(case: Case) {
+  lineup = best_lineup(case)
+  settled = settlement.settle(case)
+  expect settled.decisions.map(decision => decision.request) == case.requests
+  for at, request in case.requests {
+    holders = case.rights.filter(right => {
+      not right.is_declined
+        and not (right.expires is some(day) and day < case.today)
+        and right.holder.name != request.theater.name
+        and request.runs.any(run => covers(right.territory, run.place))
+    })
+
+    asked = settled.holders_to_ask()
+      .filter(inquiry => inquiry.waiting.has(request))
+      .map(inquiry => inquiry.right)
+    expect asked.all(right => holders.has(right)) and holders.all(right => asked.has(right))
+
+    verdict = settled.decisions[at].verdict
+    refusal: Refusal? = match verdict {
+      :offered | :pending(_, none) => none
+      :turned_down(reasons) | :pending(_, some(reasons)) => reasons
+    }
+
+    expect (verdict == :pending(holders, refusal)) == not holders.is_empty()
+    expect (refusal is none) == lineup.has(at)
+    if refusal is some(reasons) {
+      expect_refusal(reasons, request, going_ahead(case, lineup), case.today)
+    }
+  }
+}
+
+fn random_run(edit rng: random.Rng) -> Run {
+  opens = rng.below(30)
+  run = run_in(City.all[rng.below(5)], opens, opens + rng.below(5), Premiere.all.get(rng.below(9)))
+  if rng.chance(0.4) { return run }
+  exclusive(run, [0, 10, 90, 1000][rng.below(4)], rng.below(6), rng.below(6))
+}
+
+fn random_production(edit rng: random.Rng) -> Production {
+  loop {
+    runs = List.filled_by([1, 1, 2, 3][rng.below(4)], _ => random_run(edit rng))
+    if productions.keeps_own_premieres(runs) {
+      return staged_by("Theater {rng.below(7)}", runs, Money.units(rng.below(6)))
+    }
+  }
+}
+
+fn random_right(edit rng: random.Rng) -> Right {
+  place = cities.places[rng.below(5)]
+  territories: List<Territory> = [
+    :world,
+    :country(place.country),
+    :region(place.country, place.region),
+    :places([place]),
+  ]
+  Right {
+    holder: Theater("Theater {rng.below(7)}"),
+    territory: territories[rng.below(4)],
+    expires: if rng.chance(0.8) { rng.below(8) } else { none },
+    is_declined: rng.chance(0.2),
+  }
+}
+
+test "a settlement matches the model" (seed: u32) {
+  var rng = random.new(seed)
+  expect_as_modeled(Case {
+    today: rng.below(6),
+    requests: List.filled_by(rng.below(10), _ => random_production(edit rng)),
+    licensed: List.filled_by(rng.below(3), _ => random_production(edit rng)),
+    rights: List.filled_by(rng.below(4), _ => random_right(edit rng)),
+  })
+}
