@@ -1,6 +1,6 @@
 // Why two productions can't both be licensed.
 import ./productions { Day, Production, Run }
-import ./promises { can_coexist, shares_no_premiere }
+import ./promises { can_coexist, can_join, shares_no_premiere }
 
 // Each is seen from our run's side.
 pub type Reason =
@@ -40,6 +40,8 @@ pub fn are_compatible(a: Production, b: Production) -> Bool {
 
 // Whether the request could still be licensed, beside all that's booked.
 pub fn fits(request: Production, booked: [Production], today: Day) -> Bool {
+  claim result == can_join(request, booked, today)
+
   not request.opens_before(today) and booked.all(rival => are_compatible(request, rival))
 }
 

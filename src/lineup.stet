@@ -1,17 +1,46 @@
 // Chooses which requests get their dates.
 import ./clashes { are_compatible, fits }
 import ./productions { Day, Production }
+import ./promises { can_coexist, can_join, guaranteed_cents, is_possible }
 import ./search { Candidate }
 
 // Returns the positions of the compatible requests with the largest total guarantee. A tie goes to
 // the set with more requests, and then to the request that's listed first.
 pub fn choose(requests: [Production], licensed: [Production], today: Day) -> List<Size> {
+  claim is_possible(result, requests, licensed, today)
+  claim every other: List<Size> {
+    if is_possible(other, requests, licensed, today) {
+      guaranteed_cents(other, requests) <= guaranteed_cents(result, requests)
+    }
+  }
+
   eligible = positions(requests).filter(at => fits(requests[at], licensed, today))
   candidates = List.filled_by(requests.size, at => candidate(requests, at))
+  prove every at in 0..requests.size { eligible.has(at) == can_join(requests[at], licensed, today) }
+  prove every a in 0..requests.size {
+    every b in 0..requests.size {
+      search.are_rivals(candidates, a, b) == (a != b and not can_coexist(requests[a], requests[b]))
+    }
+  }
+
+  prove every lineup: List<Size> {
+    if is_possible(lineup, requests, licensed, today) {
+      search.has_no_rivals(candidates, lineup)
+        and guaranteed_cents(lineup, requests) == search.worth_among(candidates, eligible, lineup)
+    }
+  }
+
   search.best_set(candidates, eligible)
 }
 
 fn candidate(requests: [Production], at: Size) -> Candidate {
+  require at < requests.size
+  claim result.worth == requests[at].guarantee.units
+  claim every rival in result.rivals { rival < requests.size }
+  claim every other in 0..requests.size {
+    result.rivals.has(other) == (other != at and not can_coexist(requests[at], requests[other]))
+  }
+
   rivals = positions(requests)
     .filter(other => other != at and not are_compatible(requests[at], requests[other]))
   Candidate { worth: requests[at].guarantee.units, rivals }

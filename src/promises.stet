@@ -62,3 +62,23 @@ pub spec fn must_ask_first(right: Right, request: Production, today: Day) -> Boo
   if right.is_declined or right.holder.key == request.theater.key { return false }
   today <= (right.expires else today) and any run in request.runs { right.territory.has(run.place) }
 }
+
+pub spec fn can_join(request: Production, booked: [Production], today: Day) -> Bool {
+  request.runs.all(run => run.opens >= today) and booked.all(rival => can_coexist(request, rival))
+}
+
+// Whether the requests at these positions could all be licensed.
+pub spec fn is_possible(
+  lineup: [Size],
+  requests: [Production],
+  licensed: [Production],
+  today: Day,
+) -> Bool {
+  lineup.all(at => at < requests.size and can_join(requests[at], licensed, today))
+    and lineup.all(a => lineup.all(b => a == b or can_coexist(requests[a], requests[b])))
+}
+
+pub spec fn guaranteed_cents(lineup: [Size], requests: [Production]) -> Int {
+  range_list(0, requests.size)
+    .sum(at => if lineup.has(at) { requests[at].guarantee.units } else { 0 })
+}

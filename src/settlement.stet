@@ -1,6 +1,7 @@
 // The library's entry point: `settle` answers every request in a case.
 import ./lineup
 import ./productions { Day, Money, Production }
+import ./promises { can_coexist, can_join, guaranteed_cents, is_possible, must_ask_first }
 import ./refusals { Booking, Refusal }
 import ./rights { Right }
 
@@ -30,7 +31,49 @@ pub data Settlement { decisions: List<Decision> }
 // A holder who has to be asked, and the requests that are waiting for the answer.
 pub data Inquiry { right: Right, waiting: List<Production> }
 
+// Whether the request is offered, or is pending with its dates held.
+pub spec fn has_its_dates(decision: Decision) -> Bool {
+  decision.verdict is :offered | :pending(_, none)
+}
+
+pub spec fn secured_cents(decision: Decision) -> Int {
+  if has_its_dates(decision) { decision.request.guarantee.units } else { 0 }
+}
+
+// Whether the request is pending exactly if a right blocks it, and waits for exactly those rights.
+pub spec fn respects_rights(decision: Decision, case: Case) -> Bool {
+  :pending(awaited, _) = decision.verdict
+    else return case.rights.all(right => not must_ask_first(right, decision.request, case.today))
+
+  awaited.size > 0
+    and awaited == case.rights.filter(right => must_ask_first(right, decision.request, case.today))
+}
+
 pub fn settle(case: Case) -> Settlement {
+  claim result.decisions.size == case.requests.size
+  claim every at, decision in result.decisions {
+    decision.request == case.requests[at] and respects_rights(decision, case)
+  }
+
+  // What's offered or held breaks no promise, whether it's in a signed license or in another offer.
+  claim every decision in result.decisions {
+    if has_its_dates(decision) { can_join(decision.request, case.licensed, case.today) }
+  }
+
+  claim every i, a in result.decisions {
+    every j, b in result.decisions {
+      if i != j and has_its_dates(a) and has_its_dates(b) { can_coexist(a.request, b.request) }
+    }
+  }
+
+  // No other choice would guarantee more.
+  claim every other: List<Size> {
+    if is_possible(other, case.requests, case.licensed, case.today) {
+      guaranteed_cents(other, case.requests)
+        <= result.decisions.sum(decision => secured_cents(decision))
+    }
+  }
+
   // Rights play no part in the choice, so the end of one never takes away an offer.
   chosen = lineup.choose(case.requests, case.licensed, case.today)
   bookings = case.bookings(chosen)
@@ -38,6 +81,12 @@ pub fn settle(case: Case) -> Settlement {
     case.requests.size,
     at => case.decide(case.requests[at], chosen.has(at), bookings),
   )
+  prove every at, decision in decisions {
+    decision.request == case.requests[at] and has_its_dates(decision) == chosen.has(at)
+  }
+
+  prove decisions.sum(decision => secured_cents(decision))
+    == guaranteed_cents(chosen, case.requests)
   Settlement { decisions }
 }
 
@@ -55,6 +104,9 @@ fn Case.bookings(self, chosen: [Size]) -> List<Booking> {
 }
 
 fn Case.decide(self, request: Production, is_chosen: Bool, bookings: [Booking]) -> Decision {
+  claim result.request == request and has_its_dates(result) == is_chosen
+  claim respects_rights(result, self)
+
   refusal: Refusal? = if is_chosen { none } else { refusals.explain(request, bookings, @today) }
   blocking = @rights_blocking(request)
   verdict: Verdict = if not blocking.is_empty() {
@@ -70,6 +122,12 @@ fn Case.decide(self, request: Production, is_chosen: Bool, bookings: [Booking]) 
 
 // The licenses to offer, ranked by their guarantees.
 pub fn Settlement.offers(self) -> List<Production> {
+  claim is_permutation(
+    result,
+    @decisions.filter(decision => decision.verdict is :offered).map(decision => decision.request),
+  )
+  claim every rank in 1..result.size { result[rank - 1].guarantee >= result[rank].guarantee }
+
   offered = @decisions.filter(decision => decision.verdict is :offered)
   offered.map(decision => decision.request).sorted_by(request => -request.guarantee.units)
 }
