@@ -1,17 +1,57 @@
 // Finds the nearest dates on which a request would fit beside what's already booked.
+part proofs/alternatives
+
 import ./clashes { fits }
 import ./productions { Day, Days, Premiere, Production, Run }
+import ./promises { can_join, is_moved }
 
 // `shift` is how many days later than requested the production is, or earlier if it's negative.
 pub data Alternative { shift: Int, production: Production }
 
+pub spec fn is_workable(
+  found: Alternative,
+  request: Production,
+  booked: [Production],
+  today: Day,
+) -> Bool {
+  is_moved(found.production, request, found.shift) and can_join(found.production, booked, today)
+}
+
+// Whether the answer works and nothing nearer does. None is only right if no dates work.
+pub spec fn is_nearest(
+  answer: Alternative?,
+  request: Production,
+  booked: [Production],
+  today: Day,
+) -> Bool {
+  if answer is some(found) and not is_workable(found, request, booked, today) { return false }
+  every other: Alternative {
+    if is_workable(other, request, booked, today) {
+      answer is some(found) and found.shift.abs() <= other.shift.abs()
+    }
+  }
+}
+
 // Moves all of the request's runs together by as few days as possible, and keeps all of its terms.
 // Later dates win a tie, since they leave more time to prepare.
 pub fn nearest_dates(request: Production, booked: [Production], today: Day) -> Alternative? {
-  workable = shifts_to_try(request, booked, today)
-    .filter(shift => fits_when_moved(request, shift, booked, today))
+  claim is_nearest(result, request, booked, today)
+
+  shifts = shifts_to_try(request, booked, today)
+  workable = shifts.filter(shift => fits_when_moved(request, shift, booked, today))
+  prove every other: Alternative {
+    if is_workable(other, request, booked, today) {
+      any edge in workable { edge.abs() <= other.shift.abs() }
+    }
+  } by {
+    moved_works(other.production, request, other.shift, booked, today)
+    slides_to_edge(other.shift, request, booked, today, shifts)
+  }
+
   shift = try workable.min_by(shift => (shift.abs(), -shift))
-  Alternative { shift, production: request.moved(shift) }
+  production = request.moved(shift)
+  proof moved_works(production, request, shift, booked, today)
+  Alternative { shift, production }
 }
 
 // Returns the nearest dates for a theater that will accept a lesser premiere, or none. On those
@@ -21,6 +61,8 @@ pub fn nearest_with_any_billing(
   booked: [Production],
   today: Day,
 ) -> Alternative? {
+  claim if result is some(found) { can_join(found.production, booked, today) }
+
   unbilled = Production { ..request, runs: request.runs.map(run => Run { ..run, premiere: none }) }
   var found = try nearest_dates(unbilled, booked, today)
   for stop, run in request.runs {
@@ -39,13 +81,20 @@ fn billed(production: Production, stop: Size, premiere: Premiere) -> Production 
   Production { ..production, runs }
 }
 
-pub fn fits_when_moved(request: Production, shift: Int, booked: [Production], today: Day) -> Bool {
-  request.can_move(shift) and fits(request.moved(shift), booked, today)
+fn fits_when_moved(request: Production, shift: Int, booked: [Production], today: Day) -> Bool {
+  claim result == works_at(shift, request, booked, today)
+
+  if not request.can_move(shift) { return false }
+  moved = request.moved(shift)
+  proof moved_works(moved, request, shift, booked, today)
+  fits(moved, booked, today)
 }
 
 // If a request has to move at all, the nearest dates put one of its runs right against today or
 // against a booked run. So only those shifts need trying, however far apart the dates are.
 fn shifts_to_try(request: Production, booked: [Production], today: Day) -> List<Int> {
+  claim has_every_edge(result, request, booked, today)
+
   var shifts: List<Int> = [0]
   for ours in request.runs {
     shifts.push(today - ours.opens)

@@ -2,6 +2,7 @@
 import time
 import unicode
 import ./atlas { Place, Territory }
+import ./promises { is_moved }
 
 // A date, as `time.Date.day_number` gives it.
 pub type Day = time.DayNumber
@@ -84,6 +85,7 @@ pub fn Production.can_move(self, shift: Int) -> Bool {
 
 pub fn Production.moved(self, shift: Int) -> Production {
   require @can_move(shift)
+  claim is_moved(result, self, shift)
 
   runs = @runs.map(run => Run { ..run, opens: run.opens + shift, closes: run.closes + shift })
   Production { ..self, runs }

@@ -82,3 +82,18 @@ pub spec fn guaranteed_cents(lineup: [Size], requests: [Production]) -> Int {
   range_list(0, requests.size)
     .sum(at => if lineup.has(at) { requests[at].guarantee.units } else { 0 })
 }
+
+// Whether `moved` is the request with every date `shift` days later, and nothing else changed.
+pub spec fn is_moved(moved: Production, request: Production, shift: Int) -> Bool {
+  if moved.theater != request.theater or moved.guarantee != request.guarantee { return false }
+  moved.runs.size == request.runs.size
+    and every stop, run in request.runs { is_moved_run(moved.runs[stop], run, shift) }
+}
+
+pub spec fn is_moved_run(moved: Run, run: Run, shift: Int) -> Bool {
+  moved.opens == run.opens + shift
+    and moved.closes == run.closes + shift
+    and moved.place == run.place
+    and moved.premiere == run.premiere
+    and moved.exclusivity == run.exclusivity
+}

@@ -2,6 +2,7 @@
 import ./alternatives { Alternative }
 import ./clashes { Clash }
 import ./productions { Day, Production }
+import ./promises { can_join }
 
 // `held` is a pending request whose dates are being kept for it.
 pub type Standing = licensed | offered | held
@@ -17,7 +18,22 @@ pub data Refusal {
   with_lesser_billing: Alternative?,  // This is only given if it's nearer than `nearest`.
 }
 
+pub spec fn has_sound_advice(
+  refusal: Refusal,
+  request: Production,
+  booked: [Production],
+  today: Day,
+) -> Bool {
+  if refusal.with_lesser_billing is some(found) and not can_join(found.production, booked, today) {
+    return false
+  }
+
+  alternatives.is_nearest(refusal.nearest, request, booked, today)
+}
+
 pub fn explain(request: Production, bookings: [Booking], today: Day) -> Refusal {
+  claim has_sound_advice(result, request, bookings.map(booking => booking.production), today)
+
   rivals = bookings.filter(booking => not clashes.are_compatible(request, booking.production))
   booked = bookings.map(booking => booking.production)
   nearest = alternatives.nearest_dates(request, booked, today)

@@ -2,7 +2,7 @@
 import ./lineup
 import ./productions { Day, Money, Production }
 import ./promises { can_coexist, can_join, guaranteed_cents, is_possible, must_ask_first }
-import ./refusals { Booking, Refusal }
+import ./refusals { Booking, Refusal, has_sound_advice }
 import ./rights { Right }
 
 pub data Case {
@@ -40,6 +40,11 @@ pub spec fn secured_cents(decision: Decision) -> Int {
   if has_its_dates(decision) { decision.request.guarantee.units } else { 0 }
 }
 
+pub spec fn going_ahead(case: Case, decisions: [Decision]) -> [Production] {
+  case.licensed
+    + decisions.filter(decision => has_its_dates(decision)).map(decision => decision.request)
+}
+
 // Whether the request is pending exactly if a right blocks it, and waits for exactly those rights.
 pub spec fn respects_rights(decision: Decision, case: Case) -> Bool {
   :pending(awaited, _) = decision.verdict
@@ -74,6 +79,13 @@ pub fn settle(case: Case) -> Settlement {
     }
   }
 
+  // Suggested dates work beside everything that's going ahead, and no nearer ones do.
+  claim every decision in result.decisions {
+    if decision.verdict is :turned_down(refusal) | :pending(_, some(refusal)) {
+      has_sound_advice(refusal, decision.request, going_ahead(case, result.decisions), case.today)
+    }
+  }
+
   // Rights play no part in the choice, so the end of one never takes away an offer.
   chosen = lineup.choose(case.requests, case.licensed, case.today)
   bookings = case.bookings(chosen)
@@ -87,6 +99,18 @@ pub fn settle(case: Case) -> Settlement {
 
   prove decisions.sum(decision => secured_cents(decision))
     == guaranteed_cents(chosen, case.requests)
+  spec booked = bookings.map(booking => booking.production)
+  spec ahead = going_ahead(case, decisions)
+  prove every at in chosen {
+    has_its_dates(decisions[at]) and ahead.has(decisions[at].request)
+  }
+
+  prove every production in booked { ahead.has(production) }
+  prove every production in ahead { booked.has(production) }
+  prove every request: Production {
+    can_join(request, booked, case.today) == can_join(request, ahead, case.today)
+  }
+
   Settlement { decisions }
 }
 
@@ -95,6 +119,9 @@ fn Case.rights_blocking(self, request: Production) -> List<Right> {
 }
 
 fn Case.bookings(self, chosen: [Size]) -> List<Booking> {
+  require every at in chosen { at < @requests.size }
+  claim result.map(booking => booking.production) == @licensed + chosen.map(at => @requests[at])
+
   signed = @licensed.map(production => Booking { production, standing: :licensed })
   signed + chosen.map(at => {
     production = @requests[at]
@@ -139,6 +166,12 @@ pub fn Decision.waits_for(self, right: Right) -> Bool {
 }
 
 pub fn Settlement.holders_to_ask(self) -> List<Inquiry> {
+  claim every decision in @decisions {
+    if decision.verdict is :pending(blocking, _) {
+      every right in blocking { result.any(inquiry => inquiry.right == right) }
+    }
+  }
+
   var awaited = List<Right>()
   for decision in @decisions {
     :pending(blocking, _) = decision.verdict else continue
