@@ -38,17 +38,19 @@ pub fn nearest_dates(request: Production, booked: [Production], today: Day) -> A
   claim is_nearest(result, request, booked, today)
 
   shifts = shifts_to_try(request, booked, today)
-  workable = shifts.filter(shift => fits_when_moved(request, shift, booked, today))
+  nearest_first = Set.of(shifts).keys().sorted_by(shift => (shift.abs(), -shift))
   prove every other: Alternative {
     if is_workable(other, request, booked, today) {
-      any edge in workable { edge.abs() <= other.shift.abs() }
+      any edge in nearest_first {
+        edge.abs() <= other.shift.abs() and works_at(edge, request, booked, today)
+      }
     }
   } by {
     moved_works(other.production, request, other.shift, booked, today)
     slides_to_edge(other.shift, request, booked, today, shifts)
   }
 
-  shift = try workable.min_by(shift => (shift.abs(), -shift))
+  shift = try nearest_first.first_where(shift => fits_when_moved(request, shift, booked, today))
   production = request.moved(shift)
   proof moved_works(production, request, shift, booked, today)
   Alternative { shift, production }

@@ -49,9 +49,9 @@ pub data Production { theater: Theater, runs: List<Run>, guarantee: Guarantee = 
 // Whether the other run plays on a day and in a place that this run reserves.
 pub fn Run.excludes(self, other: Run) -> Bool {
   terms = @exclusivity else return false
-  terms.area.has(other.place)
-    and other.closes >= @opens - terms.days_before
+  other.closes >= @opens - terms.days_before
     and other.opens <= @closes + terms.days_after
+    and terms.area.has(other.place)
 }
 
 // Whether this run is billed as the first in a territory that includes the place.
