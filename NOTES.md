@@ -7,6 +7,8 @@ SPEC.md leaves these open. Each is followed by what the program does today.
 - **May another run open on the same day as a premiere?** Not within its territory. The spec only forbids opening before it, but a shared opening night would give the premiere to two theaters.
 - **Does a pending request keep its place?** Yes. It competes like any other, and if it wins, its dates are held. Otherwise a small offer could take its premiere while the holder is still deciding.
 - **What does a right of first refusal block?** Any other theater's request with a run in the right's territory, whatever the run's dates. It doesn't block a run outside that territory, even if that run's exclusive area or premiere reaches into it.
+- **Does a holder's own request take up its right?** No. It competes on its guarantee. If a request that the right blocks outbids it, that one is pending, and the holder is asked.
+- **What if two signed licenses already clash?** They're taken as facts, since their theaters may have agreed to it, and aren't reported. New offers have to respect both.
 
 ## Rules that must always hold
 1. No offered run falls inside another theater's exclusive area and dates, and nobody is offered an exclusivity that another run already breaks.
@@ -15,3 +17,16 @@ SPEC.md leaves these open. Each is followed by what the program does today.
 4. Every request gets one answer, and nobody is turned down without a real obstacle.
 5. No other set of compatible requests would guarantee us more.
 6. The dates suggested to a theater really work, and no nearer ones do.
+
+## Other rules
+- A tour is licensed whole or not at all. Suggested dates move all of its stops by the same number of days.
+- Between sets with the same total, the one with more requests wins, and then the one with the request that's listed first.
+- Between equally near dates, the later ones are suggested.
+- A lesser billing is only suggested if its dates are nearer than any that keep the requested terms.
+- A request can open today, but not earlier.
+- A blocked request stays pending even if it would be turned down anyway, and the report says what's in its way.
+- A request that loses to a pending one is turned down, and the report marks that rival as still pending.
+- A radius includes its edge, and every period includes its first and last days.
+- A theater's requests are separate productions, not alternatives. Its exclusivity doesn't bind it, but it can't be licensed twice for one place and day, and its own earlier run destroys its premiere.
+- A case is refused if a tour's stop opens on or before that tour's own premiere, within the premiere's territory.
+- Names match whatever their case and outer spaces. No two places may share a name, even in different countries.
