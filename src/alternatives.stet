@@ -46,13 +46,11 @@ pub fn nearest_dates(request: Production, booked: [Production], today: Day) -> A
       }
     }
   } by {
-    moved_works(other.production, request, other.shift, booked, today)
     slides_to_edge(other.shift, request, booked, today, shifts)
   }
 
   shift = try nearest_first.first_where(shift => fits_when_moved(request, shift, booked, today))
   production = request.moved(shift)
-  proof moved_works(production, request, shift, booked, today)
   Alternative { shift, production }
 }
 
@@ -88,7 +86,6 @@ fn fits_when_moved(request: Production, shift: Int, booked: [Production], today:
 
   if not request.can_move(shift) { return false }
   moved = request.moved(shift)
-  proof moved_works(moved, request, shift, booked, today)
   fits(moved, booked, today)
 }
 

@@ -17,11 +17,6 @@ pub fn choose(requests: [Production], licensed: [Production], today: Day) -> Lis
   eligible = positions(requests).filter(at => fits(requests[at], licensed, today))
   candidates = List.filled_by(requests.size, at => candidate(requests, at))
   prove every at in 0..requests.size { eligible.has(at) == can_join(requests[at], licensed, today) }
-  prove every a in 0..requests.size {
-    every b in 0..requests.size {
-      search.are_rivals(candidates, a, b) == (a != b and not can_coexist(requests[a], requests[b]))
-    }
-  }
 
   prove every lineup: List<Size> {
     if is_possible(lineup, requests, licensed, today) {

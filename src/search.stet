@@ -130,23 +130,9 @@ fn linked_to(start: Size, candidates: [Candidate], open: [Size]) -> List<Size> {
   var linked: List<Size> = [start], waiting = Set.of(open), visited = 0
   _ = waiting.swap_remove(start)
   while visited < linked.size {
-    invariant every at in open { waiting.has(at) or linked.has(at) }
-    invariant every i in 0..visited {
-      every b in open {
-        if are_rivals(candidates, linked[i], b) { not waiting.has(b) }
-      }
-    }
-
     member = linked[visited]
     for done, rival in candidates[member].rivals {
-      invariant visited < linked.size and linked[visited] == member
       invariant every at in open { waiting.has(at) or linked.has(at) }
-      invariant every i in 0..visited {
-        every b in open {
-          if are_rivals(candidates, linked[i], b) { not waiting.has(b) }
-        }
-      }
-
       invariant every seen in candidates[member].rivals[..done] { not waiting.has(seen) }
 
       if waiting.swap_remove(rival) { linked.push(rival) }

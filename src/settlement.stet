@@ -99,6 +99,8 @@ pub fn settle(case: Case) -> Settlement {
 
   prove decisions.sum(decision => secured_cents(decision))
     == guaranteed_cents(chosen, case.requests)
+
+  // The bookings are what's going ahead, in another order.
   spec booked = bookings.map(booking => booking.production)
   spec ahead = going_ahead(case, decisions)
   prove every at in chosen {

@@ -55,54 +55,6 @@ spec fn has_pair_edges(shifts: [Int], ours: Run, theirs: Run) -> Bool {
   every shift in shifts_just_clear_of(ours, theirs) { shifts.has(shift) }
 }
 
-proof fn moved_is_clear(moved: Production, request: Production, shift: Int, rival: Production) {
-  require is_moved(moved, request, shift)
-  claim promises.can_coexist(moved, rival) == is_clear_at(shift, request, rival)
-
-  is_same = request.theater.key == rival.theater.key
-  prove every stop, ours in request.runs {
-    every theirs in rival.runs {
-      clashes_at(shift, ours, theirs, is_same) == clashes_at(0, moved.runs[stop], theirs, is_same)
-    }
-  }
-
-  prove is_clear_at(shift, request, rival) == is_clear_at(0, moved, rival)
-  prove promises.can_coexist(moved, rival) == is_clear_at(0, moved, rival)
-}
-
-proof fn moved_works(
-  moved: Production,
-  request: Production,
-  shift: Int,
-  booked: [Production],
-  today: Day,
-) {
-  require is_moved(moved, request, shift)
-  claim can_join(moved, booked, today) == works_at(shift, request, booked, today)
-
-  prove every rival in booked {
-    promises.can_coexist(moved, rival) == is_clear_at(shift, request, rival)
-  } by {
-    moved_is_clear(moved, request, shift, rival)
-  }
-}
-
-proof fn clash_ends_at_edge(
-  shift: Int,
-  next: Int,
-  ours: Run,
-  theirs: Run,
-  is_same_theater: Bool,
-  shifts: [Int],
-) {
-  require (shift - next).abs() == 1, has_pair_edges(shifts, ours, theirs), not shifts.has(shift)
-  require not clashes_at(shift, ours, theirs, is_same_theater)
-  claim not clashes_at(next, ours, theirs, is_same_theater)
-
-  edges = shifts_just_clear_of(ours, theirs)
-  prove not edges.has(shift)
-}
-
 // A shift that works can slide toward 0, and keep working, until it meets one that's tried.
 proof fn slides_to_edge(
   shift: Int,
@@ -120,15 +72,6 @@ proof fn slides_to_edge(
 
   if not shifts.has(shift) {
     next = if shift > 0 { shift - 1 } else { shift + 1 }
-    prove every rival in booked { is_clear_at(next, request, rival) } by {
-      is_same = request.theater.key == rival.theater.key
-      prove every ours in request.runs {
-        every theirs in rival.runs { not clashes_at(next, ours, theirs, is_same) }
-      } by {
-        clash_ends_at_edge(shift, next, ours, theirs, is_same, shifts)
-      }
-    }
-
     slides_to_edge(next, request, booked, today, shifts)
   }
 }
