@@ -54,6 +54,6 @@ These are proved of the library's answer, for every case on which it returns. sr
 
 That a tour doesn't destroy its own premiere is checked whenever a production is made.
 
-The rest is only tested: how ties are broken, the reasons given for a refusal, that a lesser billing is the nearest and best, matching names, reading the file and wording the report. src/model.tests compares settlements with a model that tries every set of requests and every day.
+The rest is only tested: how ties are broken, the reasons given for a refusal, that a lesser billing is the nearest and best, matching names, which places lie in a right's country or region, reading the file and wording the report. src/model.tests compares settlements with a model that tries every set of requests and every day.
 
 The search is exact and has no limit, so it can take exponential time. Nine theaters are settled at once, and 100 generated requests took under a second, but much more than 150 that are closely tangled may be impractical.
