@@ -3,7 +3,7 @@ part proofs/alternatives
 
 import ./clashes { fits }
 import ./productions { Day, Days, Premiere, Production, Run }
-import ./promises { can_join, is_moved }
+import ./promises { can_join, is_moved, lies_in }
 
 // `shift` is how many days later than requested the production is, or earlier if it's negative.
 pub data Alternative { shift: Int, production: Production }

@@ -1,5 +1,6 @@
 // Where the play can be staged: places, the distances between them, and territories.
 import unicode
+import ./promises { lies_in }
 
 // A whole number of miles or kilometers. Any unit works, as long as a case uses only one.
 pub type Distance = Int where it >= 0
@@ -9,11 +10,15 @@ pub type Place { pub readonly name: Text, pub readonly region: Text, pub readonl
 
 pub type Territory = world | country(Text) | region(country: Text, name: Text) | places(List<Place>)
 
+// A caller can write a country or a region by hand, so its spelling may not be the atlas's.
 pub fn Territory.has(self, place: Place) -> Bool {
+  claim result == lies_in(place, self)
+
   match self {
     :world => true
-    :country(country) => place.country == country
-    :region(country, region) => place.country == country and place.region == region
+    :country(country) => is_same_name(place.country, country)
+    :region(country, region) =>
+      is_same_name(place.country, country) and is_same_name(place.region, region)
     :places(places) => places.has(place)
   }
 }
@@ -46,7 +51,7 @@ pub type Atlas {
 // The caller vouches that places with no listed distance are more than this far apart.
 pub fn Atlas.new(unlisted_farther_than: Distance = 0) -> Atlas { Atlas { unlisted_farther_than } }
 
-fn is_same_name(a: Str, b: Str) -> Bool { unicode.name_key(a) == unicode.name_key(b) }
+fn is_same_name(a: Str, b: Str) -> Bool { a == b or unicode.name_key(a) == unicode.name_key(b) }
 
 // A country or a region keeps the spelling that it was first given.
 pub fn Atlas.add_place(edit self, name: Str, region: Str, country: Str) {

@@ -1,14 +1,30 @@
 // The spec's promises, stated for the proofs. They repeat the rules in their own words on purpose,
 // so that a slip in the code can't change them too.
+import unicode
+import ./atlas { Place, Territory }
 import ./productions { Day, Production, Run }
 import ./rights { Right }
+
+// Whether the names differ at most in their case and outer spaces.
+pub spec fn names_match(a: Str, b: Str) -> Bool { unicode.name_key(a) == unicode.name_key(b) }
+
+pub spec fn lies_in(place: Place, territory: Territory) -> Bool {
+  opaque
+  match territory {
+    :world => true
+    :country(name) => names_match(name, place.country)
+    :region(country, name) =>
+      names_match(name, place.region) and names_match(country, place.country)
+    :places(listed) => listed.has(place)
+  }
+}
 
 // Whether the visitor plays on any day that the owner has reserved, inside the owner's area.
 pub spec fn trespasses(visitor: Run, owner: Run) -> Bool {
   terms = owner.exclusivity else return false
   first_shared_day = max(visitor.opens, owner.opens - terms.days_before)
   last_shared_day = min(visitor.closes, owner.closes + terms.days_after)
-  terms.area.has(visitor.place) and first_shared_day <= last_shared_day
+  lies_in(visitor.place, terms.area) and first_shared_day <= last_shared_day
 }
 
 // Whether the billed run's premiere, if it has one, is still true when the other run is staged.
@@ -60,7 +76,8 @@ pub spec fn can_coexist(a: Production, b: Production) -> Bool {
 
 pub spec fn must_ask_first(right: Right, request: Production, today: Day) -> Bool {
   if right.is_declined or right.holder.key == request.theater.key { return false }
-  today <= (right.expires else today) and any run in request.runs { right.territory.has(run.place) }
+  today <= (right.expires else today)
+    and any run in request.runs { lies_in(run.place, right.territory) }
 }
 
 pub spec fn can_join(request: Production, booked: [Production], today: Day) -> Bool {

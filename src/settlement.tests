@@ -1,5 +1,6 @@
+import ./atlas { Territory }
 import ./fixtures { exclusive, run_in, staged_by }
-import ./productions { Theater }
+import ./productions { Exclusivity, Run, Theater }
 
 fn outcomes(case: Case) -> List<Text> {
   settle(case).decisions.map(decision => match decision.verdict {
@@ -79,4 +80,21 @@ test "a theater that loses the world premiere is told what it could still have" 
   expect refusal.nearest is none
   expect refusal.with_lesser_billing?.production
     == staged_by("Small", [run_in(:chicago, 71, 81, :regional)], 100)
+}
+
+test "a right blocks however its country or region is written" {
+  var case = contested()
+  case.rights[0].territory = each(Territory.country("us"), Territory.region(" Us", "NORTHEAST "))
+  expect outcomes(case)[1] == "held"
+}
+
+test "an exclusivity holds however its country or region is written" {
+  area = each(Territory.country("us"), Territory.region(" Us", "MIDWEST "))
+  owner = Run { ..run_in(:chicago, 10, 20), exclusivity: Exclusivity { area } }
+  requests: List<Production> = [
+    staged_by("Owner", [owner], 2),
+    staged_by("Near", [run_in(:milwaukee, 10, 20)], 1),
+    staged_by("Abroad", [run_in(:limerick, 10, 20)], 1),
+  ]
+  expect outcomes(Case { today: 0, requests }) == ["offered", "turned down", "offered"]
 }

@@ -12,14 +12,14 @@ spec fn clashes_at(shift: Int, ours: Run, theirs: Run, is_same_theater: Bool) ->
   }
 
   if theirs.exclusivity is some(terms)
-      and terms.area.has(ours.place)
+      and lies_in(ours.place, terms.area)
       and closes >= theirs.opens - terms.days_before
       and opens <= theirs.closes + terms.days_after {
     return true
   }
 
   ours.exclusivity is some(terms)
-    and terms.area.has(theirs.place)
+    and lies_in(theirs.place, terms.area)
     and theirs.closes >= opens - terms.days_before
     and theirs.opens <= closes + terms.days_after
 }
