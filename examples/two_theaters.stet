@@ -19,7 +19,8 @@ fn winners() -> List<Text> {
     world_premiere("Lakefront Rep", world.place("Chicago"), today + 200, 18_000),
     world_premiere("Tanner Street Theatre", world.place("London"), today + 300, 14_000),
   ]
-  settlement.settle(Case { today, requests }).offers().map(offer => offer.theater.name)
+  settled = settlement.settle(Case { atlas: world, today, requests })
+  settled.offers().map(offer => offer.theater.name)
 }
 
 expect winners() == ["Lakefront Rep"]

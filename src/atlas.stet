@@ -1,6 +1,6 @@
 // Where the play can be staged: places, the distances between them, and territories.
 import unicode
-import ./promises { lies_in }
+import ./promises { is_true_to, lies_in }
 
 // A whole number of miles or kilometers. Any unit works, as long as a case uses only one.
 pub type Distance = Int where it >= 0
@@ -8,7 +8,19 @@ pub type Distance = Int where it >= 0
 // Places only come from an Atlas, so each name has one spelling and `==` can compare them.
 pub type Place { pub readonly name: Text, pub readonly region: Text, pub readonly country: Text }
 
-pub type Territory = world | country(Text) | region(country: Text, name: Text) | places(List<Place>)
+pub type Territory =
+  | world
+  | country(Text)
+  | region(country: Text, name: Text)
+  | places(List<Place>)
+  | around(Frozen<Area>)  // It's shared, since a run is copied for each date that's tried.
+
+// The places that an atlas had within the radius when the area was taken.
+pub type Area {
+  pub readonly center: Place,
+  pub readonly radius: Distance,
+  pub readonly places: List<Place>,
+}
 
 // A caller can write a country or a region by hand, so its spelling may not be the atlas's.
 pub fn Territory.has(self, place: Place) -> Bool {
@@ -20,6 +32,7 @@ pub fn Territory.has(self, place: Place) -> Bool {
     :region(country, region) =>
       is_same_name(place.country, country) and is_same_name(place.region, region)
     :places(places) => places.has(place)
+    :around(area) => area.places.has(place)
   }
 }
 
@@ -30,6 +43,8 @@ pub type AtlasError =
   | repeated_place(Text)
   | conflicting_distance(from: Text, to: Text)
   | missing_distance(from: Text, to: Text)
+  | foreign_place(Text)
+  | outdated_area(center: Text)
 
 pub fn AtlasError.message(self) -> Text {
   match self {
@@ -39,6 +54,8 @@ pub fn AtlasError.message(self) -> Text {
     :repeated_place(name) => "two places are called {name}"
     :conflicting_distance(from, to) => "there are two different distances from {from} to {to}"
     :missing_distance(from, to) => "the distance from {from} to {to} is needed"
+    :foreign_place(name) => "{name} comes from another atlas"
+    :outdated_area(center) => "the atlas has changed since the area around {center} was taken"
   }
 }
 
@@ -103,8 +120,8 @@ pub fn Atlas.add_distance(edit self, from: Place, to: Place, distance: Distance)
   @distances[(to.name, from.name)] = distance
 }
 
-// Returns the places at most `radius` from the center, so add every place before calling it.
-// It fails if a distance that matters is missing, since a guess could break an exclusivity.
+// Returns the places at most `radius` from the center. It fails if a distance that matters is
+// missing, since a guess could break an exclusivity.
 pub fn Atlas.around(self, center: Place, radius: Distance) -> Territory {
   claim if succeeds {
     every place in @places {
@@ -120,7 +137,30 @@ pub fn Atlas.around(self, center: Place, radius: Distance) -> Territory {
     fail AtlasError.missing_distance(center.name, unmeasured.name)
   }
 
-  :places(
+  places =
     @places.filter(place => @distance(center, place) is some(distance) and distance <= radius)
-  )
+  :around(Frozen.of(Area { center, radius, places }))
+}
+
+pub fn Atlas.check_place(self, place: Place) {
+  if not @places.has(place) { fail AtlasError.foreign_place(place.name) }
+}
+
+// Fails unless the territory is true to the atlas as it is now. A misspelled country, or an area
+// that was taken before a nearby place or its distance was added, would silently block too little.
+pub fn Atlas.check_territory(self, territory: Territory) {
+  claim succeeds == is_true_to(territory, self)
+
+  match territory {
+    :world => {}
+    :country(name) => _ = @country(name)
+    :region(country, name) => _ = @region(country, name)
+    :places(places) => for place in places { @check_place(place) }
+    :around(area) => {
+      @check_place(area.center)
+      if @around(area.center, area.radius) != territory {
+        fail AtlasError.outdated_area(area.center.name)
+      }
+    }
+  }
 }

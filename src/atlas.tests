@@ -31,7 +31,7 @@ test "a missing distance only counts as far up to the stated bound" {
   world.add_place("Cork", "South", "Ireland")
   world.add_place("Sligo", "West", "Ireland")
   cork = world.place("Cork")
-  expect world.around(cork, 100) == :places([cork])
+  expect world.around(cork, 100) is :around(area) and area.places == [cork]
   expect world.around(cork, 101) fails :missing_distance("Cork", "Sligo")
 }
 

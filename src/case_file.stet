@@ -64,7 +64,8 @@ pub fn parse(source: [u8], today: Day) -> Case fails Invalid {
     fail invalid("requests", "the guarantees are too large to add up")
   }
 
-  Case { today, requests, licensed, rights: entry.rights.map(right => right.resolve(world)) }
+  rights = entry.rights.map(right => right.resolve(world))
+  Case { atlas: world, today, requests, licensed, rights }
 }
 
 fn invalid(location: Str, problem: Str) -> Invalid { Invalid { message: "{location}: {problem}" } }

@@ -32,15 +32,16 @@ test "every field reaches the case" {
   expect request.theater.name == "Lake" and request.guarantee == 1200.50 and request.runs.size == 2
   expect run.place.name == "Chicago" and run.place.region == "Midwest" and run.place.country == "US"
   expect run.opens == 10 and run.closes == 20 and run.premiere == :regional
-  expect run.exclusivity is some(Exclusivity { area: :places(area), days_before: 3, days_after: 7 })
-    and area.map(place => place.name) == ["Chicago", "Evanston"]
+  expect run.exclusivity is some(Exclusivity { area: :around(area), days_before: 3, days_after: 7 })
+    and area.places.map(place => place.name) == ["Chicago", "Evanston"]
 }
 
 test "a right's territory can be a country, a region or a radius" {
   expect edited(`"world"`, `{"country": "us"}`).rights[0].territory == :country("US")
   expect edited(`"world"`, `{"region": ["US", "midwest"]}`).rights[0].territory
     == :region("US", "Midwest")
-  expect edited(`"world"`, `{"around": ["Evanston", 13]}`).rights[0].territory is :places([only])
+  expect edited(`"world"`, `{"around": ["Evanston", 13]}`).rights[0].territory is :around(area)
+    and area.places is [only]
     and only.name == "Evanston"
 }
 

@@ -33,7 +33,8 @@ fn main() -> u8 {
   }
 
   case = case_file.parse(source, date.day_number()) catch e { return report_error(1, e.message) }
-  output = report.text(settlement.settle(case), case.today)
+  settled = settlement.settle(case) catch e { return report_error(1, e.message()) }
+  output = report.text(settled, case.today)
   io.with_stdout(print => print(output)) catch e {
     return report_error(3, "the output is incomplete: {e}")
   }

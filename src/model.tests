@@ -4,7 +4,7 @@ import random
 import ./alternatives { Alternative }
 import ./atlas { Place, Territory }
 import ./fixtures { City, cities, exclusive, run_in, staged_by }
-import ./productions { Money, Premiere, Production, Run, Theater }
+import ./productions { Exclusivity, Money, Premiere, Production, Run, Theater }
 import ./refusals { Refusal }
 import ./rights { Right }
 import ./settlement { Case }
@@ -12,11 +12,20 @@ import ./settlement { Case }
 // Every generated date and exclusion period lies well within this many days of every other.
 const horizon = 70
 
+fn milepost(place: Place) -> Int {
+  city = City.from_name(place.name) else panic("every place is one of the cities")
+  city.milepost
+}
+
 fn covers(territory: Territory, place: Place) -> Bool {
-  territory is :world
-    or territory == :country(place.country)
-    or territory == :region(place.country, place.region)
-    or (territory is :places(listed) and listed.has(place))
+  match territory {
+    :world => true
+    :country(country) => country.equals_no_case_ascii(place.country)
+    :region(country, region) =>
+      country.equals_no_case_ascii(place.country) and region.equals_no_case_ascii(place.region)
+    :places(listed) => listed.has(place)
+    :around(area) => (milepost(area.center) - milepost(place)).abs() <= area.radius
+  }
 }
 
 fn spoils(other: Run, billed: Run) -> Bool {
@@ -131,10 +140,29 @@ fn expect_as_modeled(case: Case) {
   }
 }
 
+fn random_territory(edit rng: random.Rng) -> Territory {
+  place = cities.places[rng.below(5)]
+  territories: List<Territory> = [
+    :world,
+    :country(place.country),
+    :country(place.country.lower_ascii()),
+    :region(place.country, place.region),
+    :region(place.country.lower_ascii(), place.region.upper_ascii()),
+    :places([place]),
+    cities.around(place, 80),
+  ]
+  territories[rng.below(territories.size)]
+}
+
 fn random_run(edit rng: random.Rng) -> Run {
   opens = rng.below(30)
   run = run_in(City.all[rng.below(5)], opens, opens + rng.below(5), Premiere.all.get(rng.below(9)))
   if rng.chance(0.4) { return run }
+  if rng.chance(0.2) {
+    terms = Exclusivity { area: random_territory(edit rng), days_after: rng.below(6) }
+    return Run { ..run, exclusivity: terms }
+  }
+
   exclusive(run, [0, 10, 90, 1000][rng.below(4)], rng.below(6), rng.below(6))
 }
 
@@ -148,16 +176,9 @@ fn random_production(edit rng: random.Rng) -> Production {
 }
 
 fn random_right(edit rng: random.Rng) -> Right {
-  place = cities.places[rng.below(5)]
-  territories: List<Territory> = [
-    :world,
-    :country(place.country),
-    :region(place.country, place.region),
-    :places([place]),
-  ]
   Right {
     holder: Theater("Theater {rng.below(7)}"),
-    territory: territories[rng.below(4)],
+    territory: random_territory(edit rng),
     expires: if rng.chance(0.8) { rng.below(8) } else { none },
     is_declined: rng.chance(0.2),
   }
@@ -166,6 +187,7 @@ fn random_right(edit rng: random.Rng) -> Right {
 test "a settlement matches the model" (seed: u32) {
   var rng = random.new(seed)
   expect_as_modeled(Case {
+    atlas: cities,
     today: rng.below(6),
     requests: List.filled_by(rng.below(10), _ => random_production(edit rng)),
     licensed: List.filled_by(rng.below(3), _ => random_production(edit rng)),

@@ -1,8 +1,8 @@
 // What a theater asks for: one or more runs, and the promises that come with each.
 import time
 import unicode
-import ./atlas { Place, Territory }
-import ./promises { is_moved }
+import ./atlas { Atlas, Place, Territory }
+import ./promises { is_moved, is_on_atlas }
 
 // A date, as `time.Date.day_number` gives it.
 pub type Day = time.DayNumber
@@ -73,6 +73,15 @@ pub fn Run.loses_premiere_to(self, other: Run) -> Bool {
 pub fn keeps_own_premieres(runs: [Run]) -> Bool {
   every i in 0..runs.size {
     every j in 0..runs.size { i == j or not runs[i].loses_premiere_to(runs[j]) }
+  }
+}
+
+pub fn Production.check_against(self, world: Atlas) {
+  claim succeeds == is_on_atlas(self, world)
+
+  for run in @runs {
+    world.check_place(run.place)
+    if run.exclusivity is some(terms) { world.check_territory(terms.area) }
   }
 }
 

@@ -1,7 +1,7 @@
 // The spec's promises, stated for the proofs. They repeat the rules in their own words on purpose,
 // so that a slip in the code can't change them too.
 import unicode
-import ./atlas { Place, Territory }
+import ./atlas { Atlas, Place, Territory }
 import ./productions { Day, Production, Run }
 import ./rights { Right }
 
@@ -16,6 +16,33 @@ pub spec fn lies_in(place: Place, territory: Territory) -> Bool {
     :region(country, name) =>
       names_match(name, place.region) and names_match(country, place.country)
     :places(listed) => listed.has(place)
+    :around(area) => area.places.has(place)
+  }
+}
+
+pub spec fn is_within(place: Place, radius: Int, center: Place, world: Atlas) -> Bool {
+  world.distance(center, place) is some(distance) and distance <= radius
+}
+
+// Whether the atlas knows all that the territory names, and gives its radius the same places.
+pub spec fn is_true_to(territory: Territory, world: Atlas) -> Bool {
+  opaque
+  match territory {
+    :world => true
+    :country(_) | :region(_, _) => world.places.any(place => lies_in(place, territory))
+    :places(listed) => listed.all(place => world.places.has(place))
+    :around(area) => world.places.has(area.center)
+      and area.places
+        == world.places.filter(place => is_within(place, area.radius, area.center, world))
+      and (area.radius <= world.unlisted_farther_than
+        or world.places.all(place => world.distance(area.center, place) is not none))
+  }
+}
+
+pub spec fn is_on_atlas(production: Production, world: Atlas) -> Bool {
+  every run in production.runs {
+    world.places.has(run.place)
+      and if run.exclusivity is some(terms) { is_true_to(terms.area, world) } else { true }
   }
 }
 

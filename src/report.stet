@@ -65,6 +65,7 @@ fn territory_text(territory: Territory) -> Text {
     :country(name) => name
     :region(country, name) => "{name} ({country})"
     :places(places) => places.map(place => place.name).join(", ")
+    :around(area) => area.places.map(place => place.name).join(", ")
   }
 }
 

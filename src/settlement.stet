@@ -1,11 +1,15 @@
 // The library's entry point: `settle` answers every request in a case.
+import ./atlas { Atlas }
 import ./lineup
 import ./productions { Day, Money, Production }
-import ./promises { can_coexist, can_join, guaranteed_cents, is_possible, must_ask_first }
+import ./promises {
+  can_coexist, can_join, guaranteed_cents, is_on_atlas, is_possible, is_true_to, must_ask_first,
+}
 import ./refusals { Booking, Refusal, has_sound_advice }
 import ./rights { Right }
 
 pub data Case {
+  atlas: Atlas,
   today: Day,
   requests: List<Production>,
   licensed: List<Production> = [],  // Every signed production, including those that have closed.
@@ -54,37 +58,58 @@ pub spec fn respects_rights(decision: Decision, case: Case) -> Bool {
     and awaited == case.rights.filter(right => must_ask_first(right, decision.request, case.today))
 }
 
+pub spec fn agrees_with_its_atlas(case: Case) -> Bool {
+  opaque
+  case.requests.all(request => is_on_atlas(request, case.atlas))
+    and case.licensed.all(license => is_on_atlas(license, case.atlas))
+    and case.rights.all(right => is_true_to(right.territory, case.atlas))
+}
+
+// Fails with an AtlasError if a place or a territory doesn't agree with the case's atlas.
 pub fn settle(case: Case) -> Settlement {
-  claim result.decisions.size == case.requests.size
-  claim every at, decision in result.decisions {
-    decision.request == case.requests[at] and respects_rights(decision, case)
+  claim succeeds == agrees_with_its_atlas(case)
+  claim if succeeds { result.decisions.size == case.requests.size }
+  claim if succeeds {
+    every at, decision in result.decisions {
+      decision.request == case.requests[at] and respects_rights(decision, case)
+    }
   }
 
   // What's offered or held breaks no promise, whether it's in a signed license or in another offer.
-  claim every decision in result.decisions {
-    if has_its_dates(decision) { can_join(decision.request, case.licensed, case.today) }
+  claim if succeeds {
+    every decision in result.decisions {
+      if has_its_dates(decision) { can_join(decision.request, case.licensed, case.today) }
+    }
   }
 
-  claim every i, a in result.decisions {
-    every j, b in result.decisions {
-      if i != j and has_its_dates(a) and has_its_dates(b) { can_coexist(a.request, b.request) }
+  claim if succeeds {
+    every i, a in result.decisions {
+      every j, b in result.decisions {
+        if i != j and has_its_dates(a) and has_its_dates(b) { can_coexist(a.request, b.request) }
+      }
     }
   }
 
   // No other choice would guarantee more.
-  claim every other: List<Size> {
-    if is_possible(other, case.requests, case.licensed, case.today) {
-      guaranteed_cents(other, case.requests)
-        <= result.decisions.sum(decision => secured_cents(decision))
+  claim if succeeds {
+    every other: List<Size> {
+      if is_possible(other, case.requests, case.licensed, case.today) {
+        guaranteed_cents(other, case.requests)
+          <= result.decisions.sum(decision => secured_cents(decision))
+      }
     }
   }
 
   // Suggested dates work beside everything that's going ahead, and no nearer ones do.
-  claim every decision in result.decisions {
-    if decision.verdict is :turned_down(refusal) | :pending(_, some(refusal)) {
-      has_sound_advice(refusal, decision.request, going_ahead(case, result.decisions), case.today)
+  claim if succeeds {
+    every decision in result.decisions {
+      if decision.verdict is :turned_down(refusal) | :pending(_, some(refusal)) {
+        has_sound_advice(refusal, decision.request, going_ahead(case, result.decisions), case.today)
+      }
     }
   }
+
+  case.check_against_atlas()
 
   // Rights play no part in the choice, so the end of one never takes away an offer.
   chosen = lineup.choose(case.requests, case.licensed, case.today)
@@ -114,6 +139,14 @@ pub fn settle(case: Case) -> Settlement {
   }
 
   Settlement { decisions }
+}
+
+fn Case.check_against_atlas(self) {
+  claim succeeds == agrees_with_its_atlas(self)
+
+  for request in @requests { request.check_against(@atlas) }
+  for license in @licensed { license.check_against(@atlas) }
+  for right in @rights { @atlas.check_territory(right.territory) }
 }
 
 fn Case.rights_blocking(self, request: Production) -> List<Right> {

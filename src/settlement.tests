@@ -1,5 +1,5 @@
 import ./atlas { Territory }
-import ./fixtures { exclusive, run_in, staged_by }
+import ./fixtures { cities, exclusive, run_in, staged_by }
 import ./productions { Exclusivity, Run, Theater }
 
 fn outcomes(case: Case) -> List<Text> {
@@ -14,6 +14,7 @@ fn outcomes(case: Case) -> List<Text> {
 // Two theaters want the world premiere, and a third has first refusal on the Northeast.
 fn contested() -> Case {
   Case {
+    atlas: cities,
     today: 0,
     requests: [
       staged_by("Small", [run_in(:chicago, 50, 60, :world)], 100),
@@ -25,7 +26,7 @@ fn contested() -> Case {
   }
 }
 
-expect settle(Case { today: 0, requests: [] }).decisions.is_empty()
+expect settle(Case { atlas: cities, today: 0, requests: [] }).decisions.is_empty()
 
 test "two offers outrank one larger offer that excludes them both" {
   requests: List<Production> = [
@@ -33,7 +34,7 @@ test "two offers outrank one larger offer that excludes them both" {
     staged_by("Second", [run_in(:evanston, 10, 20)], 5),
     staged_by("First", [run_in(:milwaukee, 30, 40)], 5.01),
   ]
-  settled = settle(Case { today: 0, requests })
+  settled = settle(Case { atlas: cities, today: 0, requests })
   expect settled.offers() == [requests[2], requests[1]]
   expect settled.total_guarantee() == 10.01
   expect settled.decisions[0].verdict is :turned_down(refusal)
@@ -96,5 +97,78 @@ test "an exclusivity holds however its country or region is written" {
     staged_by("Near", [run_in(:milwaukee, 10, 20)], 1),
     staged_by("Abroad", [run_in(:limerick, 10, 20)], 1),
   ]
-  expect outcomes(Case { today: 0, requests }) == ["offered", "turned down", "offered"]
+  expect outcomes(Case { atlas: cities, today: 0, requests })
+    == ["offered", "turned down", "offered"]
+}
+
+fn only_chicago() -> Atlas {
+  var world = Atlas.new(unlisted_farther_than: 100)
+  world.add_place("Chicago", "Midwest", "US")
+  world
+}
+
+// Chicago asks for this area, and another town asks for the same days.
+fn neighbors(world: Atlas, area: Territory, town: Str) -> Case {
+  owner = Run {
+    place: world.place("Chicago"),
+    opens: 10,
+    closes: 20,
+    exclusivity: Exclusivity { area },
+  }
+
+  visitor = Run { place: world.place(town), opens: 10, closes: 20 }
+  requests: List<Production> = [staged_by("Owner", [owner], 2), staged_by("Visitor", [visitor], 1)]
+  Case { atlas: world, today: 0, requests }
+}
+
+test "an area that was taken before a nearby place or its distance was added is refused" {
+  var world = only_chicago()
+  chicago = world.place("Chicago")
+  before_place = world.around(chicago, 50)
+  world.add_place("Evanston", "Midwest", "US")
+  before_distance = world.around(chicago, 50)
+  world.add_distance(chicago, world.place("Evanston"), 14)
+
+  for area in [before_place, before_distance] {
+    case = neighbors(world, area, "Evanston")
+    expect settle(case) fails :outdated_area("Chicago")
+
+    alone = Case { ..case, requests: [case.requests[1]] }
+    right = Right { holder: Theater("Holder"), territory: area }
+    expect settle(Case { ..alone, licensed: [case.requests[0]] }) fails :outdated_area("Chicago")
+    expect settle(Case { ..alone, rights: [right] }) fails :outdated_area("Chicago")
+  }
+
+  expect outcomes(neighbors(world, world.around(chicago, 50), "Evanston"))
+    == ["offered", "turned down"]
+}
+
+test "an area outlasts a new place only if that's known to be outside it" {
+  var world = only_chicago()
+  narrow = world.around(world.place("Chicago"), 100)
+  wide = world.around(world.place("Chicago"), 101)
+  world.add_place("Boston", "Northeast", "US")
+  expect outcomes(neighbors(world, narrow, "Boston")) == ["offered", "offered"]
+  expect settle(neighbors(world, wide, "Boston")) fails :missing_distance("Chicago", "Boston")
+}
+
+fn with_right_in(territory: Territory) -> Case {
+  Case { ..contested(), rights: [Right { holder: Theater("Holder"), territory }] }
+}
+
+test "a country or a region that the atlas doesn't have is refused" {
+  expect settle(with_right_in(:country("USA"))) fails :unknown_country("USA")
+  expect settle(with_right_in(:region("Ireland", "Northeast"))) fails :unknown_region(
+    "Ireland",
+    "Northeast",
+  )
+}
+
+test "a place from another atlas is refused" {
+  other = only_chicago()
+  place = other.place("Chicago")
+  request = staged_by("Stranger", [Run { place, opens: 1, closes: 2 }])
+  expect settle(Case { ..contested(), requests: [request] }) fails :foreign_place("Chicago")
+  expect settle(with_right_in(:places([place]))) fails :foreign_place("Chicago")
+  expect settle(with_right_in(other.around(place, 0))) fails :foreign_place("Chicago")
 }
