@@ -1,6 +1,6 @@
 // Where the play can be staged: places, the distances between them, and territories.
 import unicode
-import ./promises { is_true_to, lies_in }
+import ./promises { are_spelled_alike, is_true_to, lies_in, names_match }
 
 // A whole number of miles or kilometers. Any unit works, as long as a case uses only one.
 pub type Distance = Int where it >= 0
@@ -62,8 +62,17 @@ pub fn AtlasError.message(self) -> Text {
 pub type Atlas {
   pub readonly places: List<Place> = [],
   pub readonly unlisted_farther_than: Distance,
-  distances: Map<(Text, Text), Distance> = Map(),  // Each is stored in both directions.
+  distances: Map<(Text, Text), Distance> = Map(),
 }
+  // Each distance is stored in both directions.
+  claim every from: Text {
+    every to: Text { @distances.get((from, to)) == @distances.get((to, from)) }
+  }
+
+  // Distances are stored by name, and premieres compare countries and regions with `==`.
+  claim every a in @places {
+    every b in @places { are_spelled_alike(a, b) }
+  }
 
 // The caller vouches that places with no listed distance are more than this far apart.
 pub fn Atlas.new(unlisted_farther_than: Distance = 0) -> Atlas { Atlas { unlisted_farther_than } }
@@ -72,30 +81,71 @@ fn is_same_name(a: Str, b: Str) -> Bool { a == b or unicode.name_key(a) == unico
 
 // A country or a region keeps the spelling that it was first given.
 pub fn Atlas.add_place(edit self, name: Str, region: Str, country: Str) {
+  claim fails == (old @places).any(place => names_match(place.name, name))
+  claim if succeeds {
+    @places.last() is some(last)
+      and @places == old @places + [last]
+      and last.name == name
+      and names_match(last.region, region)
+      and names_match(last.country, country)
+  } else {
+    @places == old @places
+  }
+
   if @places.any(place => is_same_name(place.name, name)) { fail AtlasError.repeated_place(name) }
 
+  in_country = @places.first_where(place => is_same_name(place.country, country))
+  in_region = @places.first_where(place => {
+    is_same_name(place.country, country) and is_same_name(place.region, region)
+  })
+
   var added = Place { name, region, country }
-  for place in @places {
-    if not is_same_name(place.country, country) { continue }
-    added.country = place.country
-    if is_same_name(place.region, region) { added.region = place.region }
+  if in_country is some(known) { added.country = known.country }
+  if in_region is some(known) { added.region = known.region }
+  prove every place in @places {
+    if names_match(place.country, country) { place.country == added.country }
+  } by {
+    prove in_country is some(known) and are_spelled_alike(place, known)
+  }
+
+  prove every place in @places {
+    if names_match(place.country, country) and names_match(place.region, region) {
+      place.region == added.region
+    }
+  } by {
+    prove in_region is some(known) and are_spelled_alike(place, known)
+  }
+
+  prove every place in @places {
+    are_spelled_alike(place, added) and are_spelled_alike(added, place)
   }
 
   @places.push(added)
 }
 
 pub fn Atlas.place(self, name: Str) -> Place {
+  claim succeeds == @places.any(place => names_match(place.name, name))
+  claim if succeeds { @places.has(result) and names_match(result.name, name) }
+
   @places.first_where(place => is_same_name(place.name, name))
     else fail AtlasError.unknown_place(name)
 }
 
 pub fn Atlas.country(self, name: Str) -> Territory {
+  claim if succeeds { result is :country(known) and names_match(known, name) }
+
   found = @places.first_where(place => is_same_name(place.country, name))
     else fail AtlasError.unknown_country(name)
   :country(found.country)
 }
 
 pub fn Atlas.region(self, country: Str, name: Str) -> Territory {
+  claim if succeeds {
+    result is :region(known_country, known)
+      and names_match(known_country, country)
+      and names_match(known, name)
+  }
+
   found = @places.first_where(place => {
     is_same_name(place.country, country) and is_same_name(place.region, name)
   }) else fail AtlasError.unknown_region(country, name)
@@ -110,6 +160,13 @@ pub fn Atlas.distance(self, from: Place, to: Place) -> Distance? {
 pub fn Atlas.add_distance(edit self, from: Place, to: Place, distance: Distance) {
   claim if succeeds {
     @distance(from, to) == distance and @distance(to, from) == distance
+  }
+
+  // A distance that's been given is never changed or lost.
+  claim every a in @places {
+    every b in @places {
+      if (old self).distance(a, b) is some(given) { @distance(a, b) == given }
+    }
   }
 
   if @distance(from, to) is some(known) and known != distance {
@@ -131,6 +188,8 @@ pub fn Atlas.around(self, center: Place, radius: Distance) -> Territory {
       }
     }
   }
+
+  claim if succeeds and @places.has(center) { is_true_to(result, self) }
 
   if radius > @unlisted_farther_than
       and @places.first_where(place => @distance(center, place) is none) is some(unmeasured) {

@@ -41,3 +41,20 @@ test "a distance can't contradict another" {
   expect world.add_distance(place_of(:evanston), chicago, 11) fails :conflicting_distance(_, _)
   expect world.add_distance(chicago, chicago, 1) fails :conflicting_distance(_, _)
 }
+
+test "a country or a region keeps its first spelling, since premieres rely on that" {
+  var world = small_atlas()
+  world.add_place("Detroit", "MIDWEST ", "us")
+  world.add_place("Dundalk", "NORTHEAST", " ireland")
+  expect world.place("Detroit") == Place { name: "Detroit", region: "Midwest", country: "US" }
+  expect world.place("Dundalk")
+    == Place { name: "Dundalk", region: "NORTHEAST", country: "Ireland" }
+}
+
+test "an accented name matches however it's typed, but not without its accent" {
+  var world = Atlas.new()
+  world.add_place("Montréal", "Québec", "Canada")
+  montreal = world.place("MONTRÉAL")
+  expect Territory.region("canada", "QUE\u{301}BEC").has(montreal)
+  expect not Territory.region("Canada", "Quebec").has(montreal)
+}

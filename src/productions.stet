@@ -2,7 +2,7 @@
 import time
 import unicode
 import ./atlas { Atlas, Place, Territory }
-import ./promises { is_moved, is_on_atlas }
+import ./promises { is_moved, is_on_atlas, premiere_survives }
 
 // A date, as `time.Date.day_number` gives it.
 pub type Day = time.DayNumber
@@ -14,6 +14,7 @@ pub type Money = Decimal(2)
 pub type Guarantee = Money where it >= 0
 
 pub type Theater { pub readonly name: Text, pub readonly key: Text }
+  claim @key == unicode.name_key(@name)
 
 pub fn Theater.new(name: Str) -> Theater { Theater { name, key: unicode.name_key(name) } }
 
@@ -71,6 +72,10 @@ pub fn Run.loses_premiere_to(self, other: Run) -> Bool {
 
 // A tour's earlier stop destroys a premiere just as a rival's run does.
 pub fn keeps_own_premieres(runs: [Run]) -> Bool {
+  claim result == every i, billed in runs {
+    every j, other in runs { i == j or premiere_survives(billed, other) }
+  }
+
   every i in 0..runs.size {
     every j in 0..runs.size { i == j or not runs[i].loses_premiere_to(runs[j]) }
   }

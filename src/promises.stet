@@ -8,6 +8,14 @@ import ./rights { Right }
 // Whether the names differ at most in their case and outer spaces.
 pub spec fn names_match(a: Str, b: Str) -> Bool { unicode.name_key(a) == unicode.name_key(b) }
 
+// Whether the two places use one spelling for each name that they share.
+pub spec fn are_spelled_alike(a: Place, b: Place) -> Bool {
+  opaque
+  if names_match(a.name, b.name) { return a == b }
+  if not names_match(a.country, b.country) { return true }
+  a.country == b.country and (a.region == b.region or not names_match(a.region, b.region))
+}
+
 pub spec fn lies_in(place: Place, territory: Territory) -> Bool {
   opaque
   match territory {
