@@ -38,14 +38,35 @@ pub spec fn share(candidates: [Candidate], open: [Size], members: [Size], at: In
   }
 }
 
-// Whether no set of open candidates without rivals is worth more than these members.
+// How many of the members are open.
+pub spec fn count_among(candidates: [Candidate], open: [Size], members: [Size]) -> Int {
+  range_list(0, candidates.size).sum(at => presence(open, members, at))
+}
+
+pub spec fn presence(open: [Size], members: [Size], at: Int) -> Int {
+  if open.has(at) and members.has(at) { 1 } else { 0 }
+}
+
+// Whether the open members are worth less than this, or the same without being more in number.
+pub spec fn is_at_most(
+  candidates: [Candidate],
+  open: [Size],
+  members: [Size],
+  worth: Int,
+  count: Int,
+) -> Bool {
+  total = worth_among(candidates, open, members)
+  total < worth or (total == worth and count_among(candidates, open, members) <= count)
+}
+
+// Whether no set of open candidates without rivals beats these members, by worth and then by size.
 pub spec fn is_best(candidates: [Candidate], open: [Size], members: [Size]) -> Bool {
+  worth = worth_among(candidates, open, members)
+  count = count_among(candidates, open, members)
   members.all(at => open.has(at))
     and has_no_rivals(candidates, members)
     and every other: List<Size> {
-      if has_no_rivals(candidates, other) {
-        worth_among(candidates, open, other) <= worth_among(candidates, open, members)
-      }
+      if has_no_rivals(candidates, other) { is_at_most(candidates, open, other, worth, count) }
     }
 }
 
@@ -55,6 +76,11 @@ pub fn best_set(candidates: [Candidate], eligible: [Size]) -> List<Size> {
   require every at in eligible { at < candidates.size }
   proved require is_mutual(candidates)
   claim is_best(candidates, eligible, result)
+  claim every at in eligible {
+    if not result.has(at) { result.any(member => are_rivals(candidates, at, member)) }
+  } by {
+    loses_to_a_rival(candidates, eligible, result, at)
+  }
 
   var search = Search { candidates }
   search.best_among(eligible).members

@@ -4,10 +4,13 @@ part of search
 spec fn solves(candidates: [Candidate], open: [Size], choice: Choice) -> Bool {
   is_best(candidates, open, choice.members)
     and choice.worth == worth_among(candidates, open, choice.members)
+    and choice.members.size == count_among(candidates, open, choice.members)
 }
 
 spec fn is_union(whole: Choice, a: Choice, b: Choice) -> Bool {
-  whole.worth == a.worth + b.worth and is_split(whole.members, a.members, b.members)
+  whole.worth == a.worth + b.worth
+    and whole.members.size == a.members.size + b.members.size
+    and is_split(whole.members, a.members, b.members)
 }
 
 spec fn is_split(whole: [Size], a: [Size], b: [Size]) -> Bool {
@@ -43,6 +46,14 @@ proof fn separate_groups(
     worth_among(candidates, open, other)
       == worth_among(candidates, group, other) + worth_among(candidates, rest, other)
   }
+
+  prove count_among(candidates, open, best.members)
+    == count_among(candidates, group, in_group.members)
+      + count_among(candidates, rest, in_rest.members)
+  prove every other: List<Size> {
+    count_among(candidates, open, other)
+      == count_among(candidates, group, other) + count_among(candidates, rest, other)
+  }
 }
 
 // No set that has the pivot beats the pivot together with the best of its friends.
@@ -65,15 +76,17 @@ proof fn taking_pivot(
 
   require solves(candidates, friends, in_friends)
   require best.worth == candidates[pivot].worth + in_friends.worth,
+    best.members.size == 1 + in_friends.members.size,
     is_split(best.members, [pivot], in_friends.members)
   claim best.members.all(at => group.has(at)) and has_no_rivals(candidates, best.members)
-  claim best.worth == worth_among(candidates, group, best.members) by {
+  claim best.worth == worth_among(candidates, group, best.members)
+      and best.members.size == count_among(candidates, group, best.members) by {
     adds_pivot(candidates, pivot, group, best.members, friends, in_friends.members)
   }
 
   claim every other: List<Size> {
     if has_no_rivals(candidates, other) and other.has(pivot) {
-      worth_among(candidates, group, other) <= best.worth
+      is_at_most(candidates, group, other, best.worth, best.members.size)
     }
   } by {
     adds_pivot(candidates, pivot, group, other, friends, other)
@@ -90,13 +103,19 @@ proof fn adds_pivot(
 ) {
   require pivot < candidates.size, group.has(pivot), members.has(pivot), not friends.has(pivot)
   require every at in 0..candidates.size {
-    at == pivot
-      or share(candidates, group, members, at) == share(candidates, friends, in_friends, at)
+    at == pivot or presence(group, members, at) == presence(friends, in_friends, at)
   }
 
   claim worth_among(candidates, group, members)
     == candidates[pivot].worth + worth_among(candidates, friends, in_friends)
+  claim count_among(candidates, group, members) == 1 + count_among(candidates, friends, in_friends)
 
+  sum_differs_at(
+    range_list(0, candidates.size),
+    pivot,
+    at => presence(group, members, at),
+    at => presence(friends, in_friends, at),
+  )
   sum_differs_at(
     range_list(0, candidates.size),
     pivot,
@@ -115,11 +134,27 @@ proof fn leaving_pivot(
 ) {
   require is_split(group, [pivot], others), solves(candidates, others, best)
   claim best.worth == worth_among(candidates, group, best.members)
+  claim best.members.size == count_among(candidates, group, best.members)
   claim every other: List<Size> {
     if has_no_rivals(candidates, other) and not other.has(pivot) {
-      worth_among(candidates, group, other) <= best.worth
+      is_at_most(candidates, group, other, best.worth, best.members.size)
     }
   } by {
     prove worth_among(candidates, group, other) == worth_among(candidates, others, other)
+    prove count_among(candidates, group, other) == count_among(candidates, others, other)
   }
+}
+
+// If a candidate had no rival in the best set, adding it would make a larger set that's worth no
+// less.
+proof fn loses_to_a_rival(candidates: [Candidate], open: List<Size>, best: [Size], loser: Size) {
+  require is_mutual(candidates), is_best(candidates, open, best)
+  require loser < candidates.size, open.has(loser), not best.has(loser)
+  claim best.any(member => are_rivals(candidates, loser, member))
+
+  larger = open.filter(at => at == loser or best.has(at))
+  adds_pivot(candidates, loser, open, larger, best, best)
+  prove worth_among(candidates, best, best) == worth_among(candidates, open, best)
+  prove count_among(candidates, best, best) == count_among(candidates, open, best)
+  prove not has_no_rivals(candidates, larger)
 }
