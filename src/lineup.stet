@@ -1,7 +1,7 @@
 // Chooses which requests get their dates.
 import ./clashes { are_compatible, fits }
 import ./productions { Day, Production }
-import ./promises { can_coexist, can_join, guaranteed_cents, is_possible }
+import ./promises { can_coexist, can_join, granted_count, guaranteed_cents, is_possible }
 import ./search { Candidate }
 
 // Returns the positions of the compatible requests with the largest total guarantee. A tie goes to
@@ -14,6 +14,19 @@ pub fn choose(requests: [Production], licensed: [Production], today: Day) -> Lis
     }
   }
 
+  claim every other: List<Size> {
+    if is_possible(other, requests, licensed, today)
+        and guaranteed_cents(other, requests) == guaranteed_cents(result, requests) {
+      granted_count(other, requests) <= granted_count(result, requests)
+    }
+  }
+
+  claim every at, request in requests {
+    if not result.has(at) and can_join(request, licensed, today) {
+      result.any(winner => not can_coexist(request, requests[winner]))
+    }
+  }
+
   eligible = positions(requests).filter(at => fits(requests[at], licensed, today))
   candidates = List.filled_by(requests.size, at => candidate(requests, at))
   prove every at in 0..requests.size { eligible.has(at) == can_join(requests[at], licensed, today) }
@@ -22,6 +35,7 @@ pub fn choose(requests: [Production], licensed: [Production], today: Day) -> Lis
     if is_possible(lineup, requests, licensed, today) {
       search.has_no_rivals(candidates, lineup)
         and guaranteed_cents(lineup, requests) == search.worth_among(candidates, eligible, lineup)
+        and granted_count(lineup, requests) == search.count_among(candidates, eligible, lineup)
     }
   }
 

@@ -135,6 +135,10 @@ pub spec fn guaranteed_cents(lineup: [Size], requests: [Production]) -> Int {
     .sum(at => if lineup.has(at) { requests[at].guarantee.units } else { 0 })
 }
 
+pub spec fn granted_count(lineup: [Size], requests: [Production]) -> Int {
+  range_list(0, requests.size).sum(at => if lineup.has(at) { 1 } else { 0 })
+}
+
 // Whether `moved` is the request with every date `shift` days later, and nothing else changed.
 pub spec fn is_moved(moved: Production, request: Production, shift: Int) -> Bool {
   if moved.theater != request.theater or moved.guarantee != request.guarantee { return false }

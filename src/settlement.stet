@@ -3,7 +3,8 @@ import ./atlas { Atlas }
 import ./lineup
 import ./productions { Day, Money, Production }
 import ./promises {
-  can_coexist, can_join, guaranteed_cents, is_on_atlas, is_possible, is_true_to, must_ask_first,
+  can_coexist, can_join, granted_count, guaranteed_cents, is_on_atlas, is_possible, is_true_to,
+  must_ask_first,
 }
 import ./refusals { Booking, Refusal, has_sound_advice }
 import ./rights { Right }
@@ -100,6 +101,27 @@ pub fn settle(case: Case) -> Settlement {
     }
   }
 
+  // Nor would one guarantee as much and give more requests their dates.
+  claim if succeeds {
+    every other: List<Size> {
+      if is_possible(other, case.requests, case.licensed, case.today)
+          and guaranteed_cents(other, case.requests)
+            == result.decisions.sum(decision => secured_cents(decision)) {
+        granted_count(other, case.requests)
+          <= result.decisions.count(decision => has_its_dates(decision))
+      }
+    }
+  }
+
+  // Nobody who could be staged beside what's going ahead is refused, even if they guarantee
+  // nothing.
+  claim if succeeds {
+    every decision in result.decisions {
+      has_its_dates(decision)
+        or not can_join(decision.request, going_ahead(case, result.decisions), case.today)
+    }
+  }
+
   // Suggested dates work beside everything that's going ahead, and no nearer ones do.
   claim if succeeds {
     every decision in result.decisions {
@@ -124,6 +146,8 @@ pub fn settle(case: Case) -> Settlement {
 
   prove decisions.sum(decision => secured_cents(decision))
     == guaranteed_cents(chosen, case.requests)
+
+  prove decisions.count(decision => has_its_dates(decision)) == granted_count(chosen, case.requests)
 
   // The bookings are what's going ahead, in another order.
   spec booked = bookings.map(booking => booking.production)

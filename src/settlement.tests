@@ -41,6 +41,17 @@ test "two offers outrank one larger offer that excludes them both" {
     and refusal.obstacles.map(obstacle => obstacle.rival.production) == requests[1..]
 }
 
+test "a request that guarantees nothing is only turned down for a rival" {
+  requests: List<Production> = [
+    staged_by("Paying", [exclusive(run_in(:chicago, 10, 40), 50)], 10),
+    staged_by("Near", [exclusive(run_in(:evanston, 10, 20), 80)], 0),
+    staged_by("Only near the loser", [run_in(:milwaukee, 10, 20)], 0),
+    staged_by("Far", [run_in(:boston, 10, 20)], 0),
+  ]
+  expect outcomes(Case { atlas: cities, today: 0, requests })
+    == ["offered", "turned down", "offered", "offered"]
+}
+
 test "a pending request keeps its premiere until the right ends" {
   case = contested()
   expect outcomes(case) == ["turned down", "held"]
