@@ -227,8 +227,25 @@ pub fn Decision.waits_for(self, right: Right) -> Bool {
 pub fn Settlement.holders_to_ask(self) -> List<Inquiry> {
   claim every decision in @decisions {
     if decision.verdict is :pending(blocking, _) {
-      every right in blocking { result.any(inquiry => inquiry.right == right) }
+      every right in blocking {
+        result.any(inquiry => inquiry.right == right and inquiry.waiting.has(decision.request))
+      }
     }
+  }
+
+  // Nobody is asked for nothing, or about any request but those that wait for that very right.
+  claim every inquiry in result { inquiry.waiting.size > 0 }
+  claim every inquiry in result {
+    inquiry.waiting
+      == @decisions
+        .filter(
+          decision => decision.verdict is :pending(blocking, _) and blocking.has(inquiry.right)
+        )
+        .map(decision => decision.request)
+  }
+
+  claim every i, a in result {
+    every j, b in result { i == j or a.right != b.right }
   }
 
   var awaited = List<Right>()
@@ -241,4 +258,30 @@ pub fn Settlement.holders_to_ask(self) -> List<Inquiry> {
     waiting = @decisions.filter(decision => decision.waits_for(right))
     Inquiry { right, waiting: waiting.map(decision => decision.request) }
   })
+}
+
+// This ties the claims of `settle` and `holders_to_ask` together, in terms of the case alone.
+pub proof fn holders_are_asked_about_what_they_block(
+  case: Case,
+  right: Right,
+  request: Production,
+) {
+  spec is_blocked = case.rights.has(right)
+    and case.requests.has(request)
+    and must_ask_first(right, request, case.today)
+
+  claim if settle(case) returns settled {
+    is_blocked == settled.holders_to_ask()
+      .any(inquiry => inquiry.right == right and inquiry.waiting.has(request))
+  }
+
+  prove if settle(case) returns settled {
+    every at, asked in case.requests {
+      if is_blocked and asked == request {
+        settled.decisions[at].request == request
+          and settled.decisions[at].verdict is :pending(blocking, _)
+          and blocking.has(right)
+      }
+    }
+  }
 }

@@ -70,6 +70,19 @@ test "a declined right frees the request, and nobody is asked" {
   expect settle(case).holders_to_ask().is_empty()
 }
 
+test "each holder is asked once, and only about what its right blocks" {
+  midwest = Right { holder: Theater("Prairie"), territory: :region("US", "Midwest") }
+  national = Right { holder: Theater("Small"), territory: :country("US") }
+  worldwide = Right { holder: Theater("Globe"), territory: :world }
+  abroad = Right { holder: Theater("Shannon"), territory: :country("Ireland") }
+  case = Case { ..contested(), rights: [abroad, midwest, worldwide, national, worldwide] }
+  expect settle(case).holders_to_ask() == [
+    Inquiry { right: midwest, waiting: [case.requests[0]] },
+    Inquiry { right: worldwide, waiting: case.requests },
+    Inquiry { right: national, waiting: [case.requests[1]] },
+  ]
+}
+
 test "a blocked request stays pending even when it's outbid" {
   var case = contested()
   case.requests[0].guarantee = 901
