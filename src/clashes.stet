@@ -1,6 +1,6 @@
 // Why two productions can't both be licensed.
 import ./productions { Day, Production, Run }
-import ./promises { can_coexist, can_join, shares_no_premiere }
+import ./promises { can_coexist, can_join, premiere_survives, shares_no_premiere, trespasses }
 
 // Each is seen from our run's side.
 pub type Reason =
@@ -45,7 +45,26 @@ pub fn fits(request: Production, booked: [Production], today: Day) -> Bool {
   not request.opens_before(today) and booked.all(rival => are_compatible(request, rival))
 }
 
+// Whether the clash names a run of each production, and says something true of them.
+pub spec fn is_real(clash: Clash, request: Production, rival: Production) -> Bool {
+  opaque
+  Clash { reason, ours, theirs } = clash
+  is_same_theater = request.theater.key == rival.theater.key
+  request.runs.has(ours) and rival.runs.has(theirs) and match reason {
+    :loses_premiere => not premiere_survives(ours, theirs)
+    :destroys_premiere => not premiere_survives(theirs, ours)
+    :enters_exclusivity => not is_same_theater and trespasses(visitor: ours, owner: theirs)
+    :loses_exclusivity => not is_same_theater and trespasses(visitor: theirs, owner: ours)
+    :double_booking => is_same_theater
+      and ours.place == theirs.place
+      and max(ours.opens, theirs.opens) <= min(ours.closes, theirs.closes)
+  }
+}
+
 pub fn between(request: Production, rival: Production) -> List<Clash> {
+  claim every clash in result { is_real(clash, request, rival) }
+  claim result.is_empty() == can_coexist(request, rival)
+
   is_same_theater = request.theater.is_same_as(rival.theater)
   var found = List<Clash>()
   for ours in request.runs {

@@ -2,7 +2,7 @@
 import ./alternatives { Alternative }
 import ./clashes { Clash }
 import ./productions { Day, Production }
-import ./promises { can_join }
+import ./promises { can_coexist, can_join }
 
 // `held` is a pending request whose dates are being kept for it.
 pub type Standing = licensed | offered | held
@@ -18,6 +18,28 @@ pub data Refusal {
   with_lesser_billing: Alternative?,  // This is only given if it's nearer than `nearest`.
 }
 
+// Whether the refusal names all that's in the request's way, and nothing that isn't.
+pub spec fn has_true_reasons(
+  refusal: Refusal,
+  request: Production,
+  booked: [Production],
+  today: Day,
+) -> Bool {
+  refusal.opens_in_the_past == request.runs.any(run => run.opens < today)
+    and refusal.obstacles.all(
+      obstacle => booked.has(obstacle.rival.production) and is_in_the_way(obstacle, request)
+    )
+    and booked.all(
+      rival => can_coexist(request, rival)
+        or refusal.obstacles.any(obstacle => obstacle.rival.production == rival)
+    )
+}
+
+pub spec fn is_in_the_way(obstacle: Obstacle, request: Production) -> Bool {
+  obstacle.clashes.size > 0
+    and obstacle.clashes.all(clash => clashes.is_real(clash, request, obstacle.rival.production))
+}
+
 pub spec fn has_sound_advice(
   refusal: Refusal,
   request: Production,
@@ -31,8 +53,42 @@ pub spec fn has_sound_advice(
   alternatives.is_nearest(refusal.nearest, request, booked, today)
 }
 
+pub spec fn explains(
+  refusal: Refusal,
+  request: Production,
+  bookings: [Booking],
+  today: Day,
+) -> Bool {
+  opaque
+  booked = bookings.map(booking => booking.production)
+  refusal.obstacles.all(obstacle => bookings.has(obstacle.rival))
+    and has_true_reasons(refusal, request, booked, today)
+    and has_sound_advice(refusal, request, booked, today)
+}
+
+// A refusal is just as true of the same productions in another order.
+pub proof fn order_is_ignored(bookings: [Booking], reordered: [Production], today: Day) {
+  spec booked = bookings.map(booking => booking.production)
+
+  require booked.all(rival => reordered.has(rival)), reordered.all(rival => booked.has(rival))
+
+  claim every refusal: Refusal {
+    every request: Production {
+      if explains(refusal, request, bookings, today) {
+        refusal.obstacles.all(obstacle => bookings.has(obstacle.rival))
+          and has_true_reasons(refusal, request, reordered, today)
+          and has_sound_advice(refusal, request, reordered, today)
+      }
+    }
+  }
+
+  prove every request: Production {
+    can_join(request, booked, today) == can_join(request, reordered, today)
+  }
+}
+
 pub fn explain(request: Production, bookings: [Booking], today: Day) -> Refusal {
-  claim has_sound_advice(result, request, bookings.map(booking => booking.production), today)
+  claim explains(result, request, bookings, today)
 
   rivals = bookings.filter(booking => not clashes.are_compatible(request, booking.production))
   booked = bookings.map(booking => booking.production)

@@ -6,7 +6,7 @@ import ./promises {
   can_coexist, can_join, granted_count, guaranteed_cents, is_on_atlas, is_possible, is_true_to,
   must_ask_first,
 }
-import ./refusals { Booking, Refusal, has_sound_advice }
+import ./refusals { Booking, Refusal, has_sound_advice, has_true_reasons }
 import ./rights { Right }
 
 pub data Case {
@@ -48,6 +48,18 @@ pub spec fn secured_cents(decision: Decision) -> Int {
 pub spec fn going_ahead(case: Case, decisions: [Decision]) -> [Production] {
   case.licensed
     + decisions.filter(decision => has_its_dates(decision)).map(decision => decision.request)
+}
+
+pub spec fn has_true_standing(rival: Booking, case: Case, decisions: [Decision]) -> Bool {
+  match rival.standing {
+    :licensed => case.licensed.has(rival.production)
+    :offered => decisions.any(
+      decision => decision.request == rival.production and decision.verdict is :offered
+    )
+    :held => decisions.any(
+      decision => decision.request == rival.production and decision.verdict is :pending(_, none)
+    )
+  }
 }
 
 // Whether the request is pending exactly if a right blocks it, and waits for exactly those rights.
@@ -122,6 +134,18 @@ pub fn settle(case: Case) -> Settlement {
     }
   }
 
+  // A refusal gives true reasons, and says rightly whether each rival is licensed, offered or held.
+  claim if succeeds {
+    every decision in result.decisions {
+      if decision.verdict is :turned_down(refusal) | :pending(_, some(refusal)) {
+        has_true_reasons(refusal, decision.request, going_ahead(case, result.decisions), case.today)
+          and refusal.obstacles.all(
+            obstacle => has_true_standing(obstacle.rival, case, result.decisions)
+          )
+      }
+    }
+  }
+
   // Suggested dates work beside everything that's going ahead, and no nearer ones do.
   claim if succeeds {
     every decision in result.decisions {
@@ -162,6 +186,14 @@ pub fn settle(case: Case) -> Settlement {
     can_join(request, booked, case.today) == can_join(request, ahead, case.today)
   }
 
+  prove every decision in decisions {
+    if decision.verdict is :turned_down(refusal) | :pending(_, some(refusal)) {
+      refusals.explains(refusal, decision.request, bookings, case.today)
+    }
+  }
+
+  proof refusals.order_is_ignored(bookings, ahead, case.today)
+  prove every booking in bookings { has_true_standing(booking, case, decisions) }
   Settlement { decisions }
 }
 
@@ -192,6 +224,9 @@ fn Case.bookings(self, chosen: [Size]) -> List<Booking> {
 fn Case.decide(self, request: Production, is_chosen: Bool, bookings: [Booking]) -> Decision {
   claim result.request == request and has_its_dates(result) == is_chosen
   claim respects_rights(result, self)
+  claim if result.verdict is :turned_down(reasons) | :pending(_, some(reasons)) {
+    refusals.explains(reasons, request, bookings, @today)
+  }
 
   refusal: Refusal? = if is_chosen { none } else { refusals.explain(request, bookings, @today) }
   blocking = @rights_blocking(request)
@@ -218,7 +253,13 @@ pub fn Settlement.offers(self) -> List<Production> {
   offered.map(decision => decision.request).sorted_by(request => -request.guarantee.units)
 }
 
-pub fn Settlement.total_guarantee(self) -> Money { @offers().sum(offer => offer.guarantee) }
+pub fn Settlement.total_guarantee(self) -> Money {
+  claim result.units == @decisions
+    .filter(decision => decision.verdict is :offered)
+    .sum(decision => decision.request.guarantee.units)
+
+  @offers().sum(offer => offer.guarantee)
+}
 
 pub fn Decision.waits_for(self, right: Right) -> Bool {
   @verdict is :pending(blocking, _) and blocking.has(right)
