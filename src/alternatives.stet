@@ -3,7 +3,7 @@ part proofs/alternatives
 
 import ./clashes { fits }
 import ./productions { Day, Days, Premiere, Production, Run }
-import ./promises { can_join, is_moved, lies_in }
+import ./promises { can_join, is_moved, is_rebilled, is_rebilled_run, lies_in }
 
 // `shift` is how many days later than requested the production is, or earlier if it's negative.
 pub data Alternative { shift: Int, production: Production }
@@ -32,21 +32,53 @@ pub spec fn is_nearest(
   }
 }
 
+pub spec fn is_workable_if_rebilled(
+  found: Alternative,
+  request: Production,
+  booked: [Production],
+  today: Day,
+) -> Bool {
+  is_rebilled(found.production, request, found.shift) and can_join(found.production, booked, today)
+}
+
+// Whether no lesser billing would allow nearer dates than the answer's, or any if it's none.
+pub spec fn has_no_nearer_rebilling(
+  answer: Alternative?,
+  request: Production,
+  booked: [Production],
+  today: Day,
+) -> Bool {
+  every other: Alternative {
+    if is_workable_if_rebilled(other, request, booked, today) {
+      answer is some(found) and found.shift.abs() <= other.shift.abs()
+    }
+  }
+}
+
 // Moves all of the request's runs together by as few days as possible, and keeps all of its terms.
 // Later dates win a tie, since they leave more time to prepare.
 pub fn nearest_dates(request: Production, booked: [Production], today: Day) -> Alternative? {
   claim is_nearest(result, request, booked, today)
+  claim every other: Int {
+    if works_at(other, request, booked, today) {
+      result is some(found) and found.shift.abs() <= other.abs()
+    }
+  }
 
   shifts = shifts_to_try(request, booked, today)
   nearest_first = Set.of(shifts).keys().sorted_by(shift => (shift.abs(), -shift))
-  prove every other: Alternative {
-    if is_workable(other, request, booked, today) {
+  prove every other: Int {
+    if works_at(other, request, booked, today) {
       any edge in nearest_first {
-        edge.abs() <= other.shift.abs() and works_at(edge, request, booked, today)
+        edge.abs() <= other.abs() and works_at(edge, request, booked, today)
       }
     }
   } by {
-    slides_to_edge(other.shift, request, booked, today, shifts)
+    slides_to_edge(other, request, booked, today, shifts)
+  }
+
+  prove every other: Alternative {
+    if is_workable(other, request, booked, today) { works_at(other.shift, request, booked, today) }
   }
 
   shift = try nearest_first.first_where(shift => fits_when_moved(request, shift, booked, today))
@@ -61,11 +93,24 @@ pub fn nearest_with_any_billing(
   booked: [Production],
   today: Day,
 ) -> Alternative? {
-  claim if result is some(found) { can_join(found.production, booked, today) }
+  claim if result is some(found) { is_workable_if_rebilled(found, request, booked, today) }
+  claim has_no_nearer_rebilling(result, request, booked, today)
 
   unbilled = Production { ..request, runs: request.runs.map(run => Run { ..run, premiere: none }) }
+  prove every other: Alternative {
+    if is_workable_if_rebilled(other, request, booked, today) {
+      works_at(other.shift, unbilled, booked, today)
+    }
+  } by {
+    works_unbilled(other, unbilled, request, booked, today)
+  }
+
   var found = try nearest_dates(unbilled, booked, today)
+  spec shift = found.shift
   for stop, run in request.runs {
+    invariant found.shift == shift and is_rebilled(found.production, request, shift)
+    invariant can_join(found.production, booked, today)
+
     wanted = run.premiere else continue
     billings = wanted.and_lesser().map(premiere => billed(found.production, stop, premiere))
     best = billings.first_where(billing => fits(billing, booked, today)) else continue

@@ -92,6 +92,24 @@ fn nearest(request: Production, others: [Production], today: Int) -> Alternative
   none
 }
 
+// Gives each stop the best premiere that nobody spoils, up to the one that it asked for.
+fn with_best_billings(
+  unbilled: Production,
+  request: Production,
+  others: [Production],
+) -> Production {
+  runs = List.filled_by(request.runs.size, stop => {
+    run = unbilled.runs[stop]
+    wanted = request.runs[stop].premiere else return run
+    options = Premiere.all[Int(wanted)..].map(premiere => Run { ..run, premiere })
+    options.first_where(
+      billed => not others.any(other => other.runs.any(rival => spoils(rival, billed)))
+    ) else run
+  })
+
+  Production { ..request, runs }
+}
+
 fn expect_refusal(refusal: Refusal, request: Production, others: [Production], today: Int) {
   rivals = others.filter(other => harms(request, other) or harms(other, request))
   expect refusal.obstacles.map(obstacle => obstacle.rival.production) == rivals
@@ -106,6 +124,7 @@ fn expect_refusal(refusal: Refusal, request: Production, others: [Production], t
   expect (refusal.with_lesser_billing is not none) == is_nearer
   if refusal.with_lesser_billing is some(rebilled) {
     expect rebilled.shift == fallback.shift and works(rebilled.production, others, today)
+    expect rebilled.production == with_best_billings(fallback.production, request, others)
   }
 }
 

@@ -2,7 +2,7 @@
 // so that a slip in the code can't change them too.
 import unicode
 import ./atlas { Atlas, Place, Territory }
-import ./productions { Day, Production, Run }
+import ./productions { Day, Premiere, Production, Run }
 import ./rights { Right }
 
 // Whether the names differ at most in their case and outer spaces.
@@ -152,4 +152,28 @@ pub spec fn is_moved_run(moved: Run, run: Run, shift: Int) -> Bool {
     and moved.place == run.place
     and moved.premiere == run.premiere
     and moved.exclusivity == run.exclusivity
+}
+
+// Like `is_moved`, except that any run's billing may be lower than the one that it asked for.
+pub spec fn is_rebilled(moved: Production, request: Production, shift: Int) -> Bool {
+  if moved.theater != request.theater or moved.guarantee != request.guarantee { return false }
+  moved.runs.size == request.runs.size
+    and every stop, run in request.runs { is_rebilled_run(moved.runs[stop], run, shift) }
+}
+
+pub spec fn is_rebilled_run(moved: Run, run: Run, shift: Int) -> Bool {
+  moved.opens == run.opens + shift
+    and moved.closes == run.closes + shift
+    and moved.place == run.place
+    and prestige(moved.premiere) <= prestige(run.premiere)
+    and moved.exclusivity == run.exclusivity
+}
+
+pub spec fn prestige(billing: Premiere?) -> Int {
+  match billing {
+    none => 0
+    some(:regional) => 1
+    some(:national) => 2
+    some(:world) => 3
+  }
 }

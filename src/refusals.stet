@@ -46,11 +46,14 @@ pub spec fn has_sound_advice(
   booked: [Production],
   today: Day,
 ) -> Bool {
-  if refusal.with_lesser_billing is some(found) and not can_join(found.production, booked, today) {
-    return false
+  if refusal.with_lesser_billing is some(found) {
+    if not alternatives.is_workable_if_rebilled(found, request, booked, today) { return false }
+    if refusal.nearest is some(kept) and kept.shift.abs() <= found.shift.abs() { return false }
   }
 
+  nearer = refusal.with_lesser_billing else refusal.nearest
   alternatives.is_nearest(refusal.nearest, request, booked, today)
+    and alternatives.has_no_nearer_rebilling(nearer, request, booked, today)
 }
 
 pub spec fn explains(

@@ -75,3 +75,20 @@ proof fn slides_to_edge(
     slides_to_edge(next, request, booked, today, shifts)
   }
 }
+
+// Giving up a premiere never causes a clash.
+proof fn works_unbilled(
+  other: Alternative,
+  unbilled: Production,
+  request: Production,
+  booked: [Production],
+  today: Day,
+) {
+  require is_workable_if_rebilled(other, request, booked, today)
+  require is_rebilled(unbilled, request, 0), unbilled.runs.all(run => run.premiere is none)
+  claim works_at(other.shift, unbilled, booked, today)
+
+  prove every stop, run in unbilled.runs {
+    is_rebilled_run(run, other.production.runs[stop], -other.shift)
+  }
+}
