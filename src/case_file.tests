@@ -59,7 +59,28 @@ test "a case that makes no sense is refused, and the message says where" {
     == "distances: there are two different distances from Chicago to Evanston"
   expect problem(`"world"`, `{"country": "USA"}`)
     == "the right of Harbor: no place is in a country called USA"
+  expect problem(`"world"`, `{"region": ["US", "South"]}`)
+    == "the right of Harbor: no place in US is in a region called South"
 }
+
+test "a repeated field is refused, since either copy could hold a promise" {
+  expect problem(`"requests"`, `"rights": [], "requests"`) == `"rights": appears twice`
+}
+
+test "a right that's given no end stays in force" {
+  expect edited(`, "expires": "1970-01-05", "declined": true`, "").rights
+    == [Right { holder: Theater("Harbor"), territory: :world, expires: none, is_declined: false }]
+}
+
+test "a signed license keeps its premiere and its exclusivity" {
+  case = edited(`"1969-12-31"`, `"1969-12-31", "premiere": "world", "exclusive": {"radius": 9}`)
+  boston = case.atlas.place("Boston")
+  exclusivity = Exclusivity { area: case.atlas.around(boston, 9), days_before: 0, days_after: 0 }
+  run = Run { place: boston, opens: -2, closes: -1, premiere: :world, exclusivity }
+  expect case.licensed == [Production { theater: Theater("Past"), runs: [run] }]
+}
+
+test "a run can last a single day" { expect problem("1970-01-21", "1970-01-11") == "accepted" }
 
 test "a misspelled field or a value out of range is refused by name" {
   expect problem("exclusive", "exclusiv").contains("exclusiv")

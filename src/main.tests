@@ -36,6 +36,16 @@ test "a case can come from standard input, and today from the clock" with scenar
   })
 }
 
+test "a right lasts to the end of its last day by the local clock" with scenarios {
+  // The simulated clock starts at 09:00 UTC on March 1, when it's still February in Hawaii.
+  input = example.replace("2027-03-01", "2027-02-28")
+  with_tool(() => {
+    expect run_command("TZ=HST10 -", input: input).stdout.contains("Pending\n  Bowery")
+    expect run_command("TZ=UTC -", input: input).stdout.contains("Pending\n  None\n")
+    expect run_command("TZ=Nowhere/Town -", input: input).exit_code == 2
+  })
+}
+
 test "each kind of mistake has its exit code" with scenarios {
   with_tool(() => {
     expect run_command("-", input: `{"places": {}, "requests": [], "distances": [["A", "B", 1]]}`)

@@ -1,0 +1,85 @@
+// The wording that examples/nine-theaters.txt doesn't show.
+import ./fixtures { cities, exclusive, place_of, run_in, staged_by }
+import ./productions { Theater }
+import ./rights { Right }
+import ./settlement { Case }
+
+// Returns the report from this section's title on, without its last newline.
+fn report_from(title: Str, case: Case) -> Text {
+  (_, rest) = text(settlement.settle(case), case.today).cut_text(title)
+  title + (rest else panic("every section is always there")).trim_suffix("\n")
+}
+
+test "a report says who's waiting for whom, and marks a rival that's still pending" {
+  case = Case {
+    atlas: cities,
+    today: 0,
+    requests: [
+      staged_by("Lake", [exclusive(run_in(:chicago, 10, 20), 10, days_before: 1)], 2),
+      staged_by("Shore", [run_in(:evanston, 8, 9)], 1),
+    ],
+    rights: [
+      Right { holder: Theater("Globe"), territory: :world },
+      Right { holder: Theater("Campus"), territory: :places([place_of(:evanston)]), expires: 4 },
+    ],
+  }
+
+  expect report_from("Licenses to offer", case) == """
+    Licenses to offer, guaranteeing 0.00 in all
+      None
+
+    Holders to ask first
+      Globe, whose right doesn't expire, about Lake, Shore
+      Campus, whose right lasts through 1970-01-05, about Shore
+
+    Pending
+      Lake, guarantee 2.00
+        chicago, 1970-01-11 to 1970-01-21
+          exclusive in chicago, evanston, from 1 day before to 0 days after
+        Waits for Globe. Its dates are held.
+      Shore, guarantee 1.00
+        evanston, 1970-01-09 to 1970-01-10
+        Waits for Globe and Campus. As things stand, it would then be turned down.
+        Its run in evanston would break the exclusivity of the run in chicago by Lake (still pending).
+        Nearest workable dates, 1 day earlier:
+          evanston, 1970-01-08 to 1970-01-09
+
+    Turned down
+      None
+    """
+}
+
+test "a report names a signed license, and the billing that's left on the same dates" {
+  case = Case {
+    atlas: cities,
+    today: 0,
+    licensed: [staged_by("Harbor", [run_in(:boston, 1, 5)])],
+    requests: [
+      staged_by("Lake", [run_in(:chicago, 10, 20, :world)]),
+      staged_by("Harbor", [run_in(:boston, 4, 8)]),
+    ],
+  }
+
+  expect report_from("Turned down", case) == """
+    Turned down
+      Lake, guarantee 0.00
+        chicago, 1970-01-11 to 1970-01-21, world premiere
+        Its world premiere in chicago would be lost to the run in boston by Harbor (already licensed).
+        Nearest workable dates, 10 days earlier:
+          chicago, 1970-01-01 to 1970-01-11, world premiere
+        With a lesser billing, on the same dates:
+          chicago, 1970-01-11 to 1970-01-21, regional premiere
+      Harbor, guarantee 0.00
+        boston, 1970-01-05 to 1970-01-09
+        Its run in boston overlaps the run in boston by Harbor (already licensed).
+        Nearest workable dates, 2 days later:
+          boston, 1970-01-07 to 1970-01-11
+    """
+}
+
+test "an exclusivity's territory is named" {
+  expect territory_text(:world) == "the world"
+  expect territory_text(:country("US")) == "US"
+  expect territory_text(:region("US", "Midwest")) == "Midwest (US)"
+  expect territory_text(:places([place_of(:boston), place_of(:chicago)])) == "boston, chicago"
+}
