@@ -35,6 +35,13 @@ test "a missing distance only counts as far up to the stated bound" {
   expect world.around(cork, 101) fails :missing_distance("Cork", "Sligo")
 }
 
+test "no missing distance counts as far unless the caller says so" {
+  var world = Atlas.new()
+  world.add_place("Cork", "South", "Ireland")
+  world.add_place("Sligo", "West", "Ireland")
+  expect world.around(world.place("Cork"), 1) fails :missing_distance("Cork", "Sligo")
+}
+
 test "a distance can't contradict another" {
   var world = small_atlas()
   chicago = place_of(:chicago)

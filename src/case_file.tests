@@ -72,12 +72,22 @@ test "a right that's given no end stays in force" {
     == [Right { holder: Theater("Harbor"), territory: :world, expires: none, is_declined: false }]
 }
 
-test "a signed license keeps its premiere and its exclusivity" {
+test "a signed license keeps its guarantee, its premiere and its exclusivity" {
+  expect edited(`"Past",`, `"Past", "guarantee": 7,`).licensed[0].guarantee == 7
+
   case = edited(`"1969-12-31"`, `"1969-12-31", "premiere": "world", "exclusive": {"radius": 9}`)
   boston = case.atlas.place("Boston")
   exclusivity = Exclusivity { area: case.atlas.around(boston, 9), days_before: 0, days_after: 0 }
   run = Run { place: boston, opens: -2, closes: -1, premiere: :world, exclusivity }
   expect case.licensed == [Production { theater: Theater("Past"), runs: [run] }]
+}
+
+test "no missing distance counts as far unless the file says so" {
+  source =
+    sample.replace(`"unlisted_farther_than": 200,`, "").replace(`"radius": 50`, `"radius": 1`)
+  expect parse(source, 0) fails Invalid {
+    message: "Lake: the distance from Chicago to Boston is needed",
+  }
 }
 
 test "a run can last a single day" { expect problem("1970-01-21", "1970-01-11") == "accepted" }

@@ -41,6 +41,20 @@ test "two offers outrank one larger offer that excludes them both" {
     and refusal.obstacles.map(obstacle => obstacle.rival.production) == requests[1..]
 }
 
+test "equal offers are ranked as they were listed" {
+  requests = ["B", "C", "A"].map(name => staged_by(name, [run_in(:boston, 10, 20)], 5))
+  expect settle(Case { atlas: cities, today: 0, requests }).offers() == requests
+}
+
+test "the largest total that a case allows is added up exactly" {
+  requests: List<Production> = [
+    staged_by("Rich", [run_in(:boston, 10, 20)], Money.units(Int.max_value() - 1)),
+    staged_by("Poor", [run_in(:chicago, 10, 20)], 0.01),
+  ]
+  expect settle(Case { atlas: cities, today: 0, requests }).total_guarantee().units
+    == Int.max_value()
+}
+
 test "a request that guarantees nothing is only turned down for a rival" {
   requests: List<Production> = [
     staged_by("Paying", [exclusive(run_in(:chicago, 10, 40), 50)], 10),
