@@ -325,4 +325,14 @@ pub proof fn holders_are_asked_about_what_they_block(
       }
     }
   }
+
+  prove if settle(case) returns settled {
+    every decision in settled.decisions {
+      if decision.request == request
+          and decision.verdict is :pending(blocking, _)
+          and blocking.has(right) {
+        is_blocked
+      }
+    }
+  }
 }
