@@ -87,8 +87,4 @@ proof fn works_unbilled(
   require is_workable_if_rebilled(other, request, booked, today)
   require is_rebilled(unbilled, request, 0), unbilled.runs.all(run => run.premiere is none)
   claim works_at(other.shift, unbilled, booked, today)
-
-  prove every stop, run in unbilled.runs {
-    is_rebilled_run(run, other.production.runs[stop], -other.shift)
-  }
 }

@@ -116,12 +116,6 @@ proof fn adds_pivot(
     at => presence(group, members, at),
     at => presence(friends, in_friends, at),
   )
-  sum_differs_at(
-    range_list(0, candidates.size),
-    pivot,
-    at => share(candidates, group, members, at),
-    at => share(candidates, friends, in_friends, at),
-  )
 }
 
 // No set that lacks the pivot beats the best of the others.
