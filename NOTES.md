@@ -13,14 +13,15 @@ SPEC.md leaves these open. Each is followed by what the program does today.
 ## Rules that must always hold
 1. No offered run falls inside another theater's exclusive area and dates, and nobody is offered an exclusivity that another run already breaks.
 2. Nothing opens before a promised premiere within that premiere's territory, and no premiere is promised twice.
-3. A request blocked by a right of first refusal stays pending until that right is declined or expires, and we're told whom to ask.
-4. Every request gets one answer, and nobody is turned down without a real obstacle.
+3. A request blocked by a right of first refusal stays pending until that right is declined or expires, and we're told whom to ask. No holder is asked about a request that its right doesn't block.
+4. Every request gets one answer, and nobody is turned down without a real obstacle, even if they guarantee nothing.
 5. No other set of compatible requests would guarantee us more.
 6. The dates suggested to a theater really work, and no nearer ones do.
 
 ## Other rules
 - A tour is licensed whole or not at all. Suggested dates move all of its stops by the same number of days.
 - Between sets with the same total, the one with more requests wins, and then the one with the request that's listed first.
+- Offers with the same guarantee are ranked in the order that they're listed.
 - Between equally near dates, the later ones are suggested.
 - A lesser billing is only suggested if its dates are nearer than any that keep the requested terms.
 - A request can open today, but not earlier.
@@ -29,4 +30,4 @@ SPEC.md leaves these open. Each is followed by what the program does today.
 - A radius includes its edge, and every period includes its first and last days.
 - A theater's requests are separate productions, not alternatives. Its exclusivity doesn't bind it, but it can't be licensed twice for one place and day, and its own earlier run destroys its premiere.
 - A case is refused if a tour's stop opens on or before that tour's own premiere, within the premiere's territory.
-- Names match whatever their case and outer spaces. No two places may share a name, even in different countries.
+- Names match whatever their case and outer spaces, in the file and through the library. No two places may share a name, even in different countries.

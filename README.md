@@ -44,18 +44,34 @@ Build places with an `Atlas`, put it in a `Case` with the `Production`s and `Rig
 
 ## What's proved, and what's tested
 
-These are proved of the library's answer, for every case on which it returns. src/promises.stet defines the terms, and the claims are in src/settlement.stet.
+These are proved of the library's answer. src/promises.stet defines the terms, and the claims are in src/settlement.stet.
 
 - No offered or held run falls inside the exclusive area and dates of another theater that's licensed, offered or held, and none of theirs falls inside its own.
 - No offered or held production opens on or before another's premiere within that premiere's territory, or loses its own that way. So it's never promised a premiere that another has.
-- A request is pending exactly when a right of first refusal blocks it, and each such right is among the holders to ask.
+- A request is pending exactly when a right of first refusal blocks it.
+- The holders to ask are exactly those whose rights block a request. Each such right is listed once, with just the requests that it blocks.
 - Every request gets one decision, and no offer opens in the past.
-- No compatible set of requests guarantees more than those that are offered or held, and offers are ranked by guarantee.
-- The nearest dates work, and no smaller move of the whole request does. If it finds none, no move would work. A suggestion with a lesser billing works too.
-- A radius covers exactly the places that are listed as within it, and a missing distance is only taken as far up to `unlisted_farther_than`.
+- A request is only turned down if it opens in the past or clashes with something that's licensed, offered or held, even if it guarantees nothing.
+- A refusal names every production that's in the way and no other, says rightly whether each is licensed, offered or held, and gives at least one reason for each. Every reason is true.
+- No compatible set of requests guarantees more than those that are offered or held, or as much with more requests. Offers are ranked by guarantee, and the total is theirs alone.
+- The nearest dates work, and no smaller move of the whole request does. If it finds none, no move would work.
+- A suggestion with a lesser billing works, changes only the request's dates and billings, and raises no billing. It's on the nearest dates that any lesser billing allows, and it's made exactly when those are nearer than any on the requested terms.
+- A territory's country or region covers its places however either name is capitalized. A radius covers exactly the places that the case's atlas lists as within it, and a missing distance is only taken as far up to `unlisted_farther_than`.
+- `settle` fails exactly when the case doesn't agree with its atlas.
 
-That a tour doesn't destroy its own premiere is checked whenever a production is made.
+src/atlas.stet proves that an atlas has one spelling for each name, and that a distance holds both ways and isn't changed by a later one.
 
-The rest is only tested: how ties are broken, the reasons given for a refusal, that a lesser billing is the nearest and best, matching names, which places lie in a right's country or region, reading the file and wording the report. src/model.tests compares settlements with a model that tries every set of requests and every day.
+**Where the proofs stop.** They start at a `Case` and end at a `Settlement`, and cover calls that return, so they don't rule out a panic or a search that takes too long. They rely on Stet's `unicode.name_key` to say which names match, and take the distances, `unlisted_farther_than` and any hand-written list of places as true.
+
+**Checked at run time.** Whenever one is made, a run mustn't close before it opens, a production needs a run and mustn't destroy its own premiere, and a case's guarantees mustn't be too large to add up. The library panics otherwise, and the command refuses the file.
+
+**Only tested.** These have tests and no proof:
+
+- the remaining ties: between sets of the same total and size, equal offers, and equally near dates
+- that a refusal lists every clash with a rival, and not just one
+- that each stop of a lesser billing gets the best one that's left
+- reading the file, finding the local date, wording the report and the exit codes
+
+src/model.tests also compares whole settlements with a model that tries every set of requests and every day.
 
 The search is exact and has no limit, so it can take exponential time. Nine theaters are settled at once, and 100 generated requests took under a second, but much more than 150 that are closely tangled may be impractical.
