@@ -1,8 +1,6 @@
 // Uses the library directly. Two theaters want the world premiere, and only one can have it.
+import stagings { Atlas, Case, Day, Guarantee, Place, Production, Run, Theater }
 import time
-import /src/atlas { Atlas, Place }
-import /src/productions { Day, Guarantee, Production, Run, Theater }
-import /src/settlement { Case }
 
 fn world_premiere(theater: Str, place: Place, opens: Day, guarantee: Guarantee) -> Production {
   run = Run { place, opens, closes: opens + 20, premiere: :world }
@@ -19,7 +17,7 @@ fn winners() -> List<Text> {
     world_premiere("Lakefront Rep", world.place("Chicago"), today + 200, 18_000),
     world_premiere("Tanner Street Theatre", world.place("London"), today + 300, 14_000),
   ]
-  settled = settlement.settle(Case { atlas: world, today, requests })
+  settled = stagings.settle(Case { atlas: world, today, requests })
   settled.offers().map(offer => offer.theater.name)
 }
 

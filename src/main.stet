@@ -3,12 +3,10 @@
 // Reads a case, settles it and prints the report.
 import cli
 import io
+import stagings
 import system
 import time
 import zone
-import ./case_file
-import ./report
-import ./settlement
 
 // Settles theaters' competing requests to stage a play.
 data Options {
@@ -32,9 +30,9 @@ fn main() -> u8 {
     return report_error(2, "{e}")
   }
 
-  case = case_file.parse(source, date.day_number()) catch e { return report_error(1, e.message) }
-  settled = settlement.settle(case) catch e { return report_error(1, e.message()) }
-  output = report.text(settled, case.today)
+  case = stagings.parse_case(source, date.day_number()) catch e { return report_error(1, e.message) }
+  settled = stagings.settle(case) catch e { return report_error(1, e.message()) }
+  output = stagings.report_text(settled, case.today)
   io.with_stdout(print => print(output)) catch e {
     return report_error(3, "the output is incomplete: {e}")
   }
