@@ -38,7 +38,9 @@ A right's territory is `"world"`, `{"country": "US"}`, `{"region": ["US", "Midwe
 
 ## The library
 
-Build places with an `Atlas`, put it in a `Case` with the `Production`s and `Right`s, and call `settlement.settle`. It reads no files and no clock. [examples/two_theaters.stet](examples/two_theaters.stet) is a whole program that does so. `case_file.parse` reads a `Case` from JSON, and `report.text` words the answer.
+In your own project, run `stet add DIR plays/stagings`, where DIR is this folder, and write `import plays/stagings`. [stagings.stet](stagings.stet) lists all that you can use.
+
+Build places with an `Atlas`, put it in a `Case` with the `Production`s and `Right`s, and call `stagings.settle`. It reads no files and no clock. [examples/two_theaters.stet](examples/two_theaters.stet) is a whole program that does so. `parse_case` reads a `Case` from JSON, and `report_text` words the answer.
 
 `settle` fails with an `AtlasError` if the case doesn't agree with its atlas: a place comes from another atlas, a country or a region has no place in it, or an area from `Atlas.around` has been outdated by a place or a distance that was added later. To mend the last, take the area again.
 

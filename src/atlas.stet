@@ -80,7 +80,7 @@ pub fn Atlas.new(unlisted_farther_than: Distance = 0) -> Atlas { Atlas { unliste
 fn is_same_name(a: Str, b: Str) -> Bool { a == b or unicode.name_key(a) == unicode.name_key(b) }
 
 // A country or a region keeps the spelling that it was first given.
-pub fn Atlas.add_place(edit self, name: Str, region: Str, country: Str) {
+pub fn Atlas.add_place(edit self, name: Str, region: Str, country: Str) fails AtlasError {
   claim fails == (old @places).any(place => names_match(place.name, name))
   claim if succeeds {
     @places.last() is some(last)
@@ -123,7 +123,7 @@ pub fn Atlas.add_place(edit self, name: Str, region: Str, country: Str) {
   @places.push(added)
 }
 
-pub fn Atlas.place(self, name: Str) -> Place {
+pub fn Atlas.place(self, name: Str) -> Place fails AtlasError {
   claim succeeds == @places.any(place => names_match(place.name, name))
   claim if succeeds { @places.has(result) and names_match(result.name, name) }
 
@@ -131,7 +131,7 @@ pub fn Atlas.place(self, name: Str) -> Place {
     else fail AtlasError.unknown_place(name)
 }
 
-pub fn Atlas.country(self, name: Str) -> Territory {
+pub fn Atlas.country(self, name: Str) -> Territory fails AtlasError {
   claim if succeeds { result is :country(known) and names_match(known, name) }
 
   found = @places.first_where(place => is_same_name(place.country, name))
@@ -139,7 +139,7 @@ pub fn Atlas.country(self, name: Str) -> Territory {
   :country(found.country)
 }
 
-pub fn Atlas.region(self, country: Str, name: Str) -> Territory {
+pub fn Atlas.region(self, country: Str, name: Str) -> Territory fails AtlasError {
   claim if succeeds {
     result is :region(known_country, known)
       and names_match(known_country, country)
@@ -157,7 +157,7 @@ pub fn Atlas.distance(self, from: Place, to: Place) -> Distance? {
   if from == to { 0 } else { @distances.get((from.name, to.name)) }
 }
 
-pub fn Atlas.add_distance(edit self, from: Place, to: Place, distance: Distance) {
+pub fn Atlas.add_distance(edit self, from: Place, to: Place, distance: Distance) fails AtlasError {
   claim if succeeds {
     @distance(from, to) == distance and @distance(to, from) == distance
   }
@@ -179,7 +179,7 @@ pub fn Atlas.add_distance(edit self, from: Place, to: Place, distance: Distance)
 
 // Returns the places at most `radius` from the center. It fails if a distance that matters is
 // missing, since a guess could break an exclusivity.
-pub fn Atlas.around(self, center: Place, radius: Distance) -> Territory {
+pub fn Atlas.around(self, center: Place, radius: Distance) -> Territory fails AtlasError {
   claim if succeeds {
     every place in @places {
       match @distance(center, place) {
@@ -201,13 +201,13 @@ pub fn Atlas.around(self, center: Place, radius: Distance) -> Territory {
   :around(Frozen.of(Area { center, radius, places }))
 }
 
-pub fn Atlas.check_place(self, place: Place) {
+internal fn Atlas.check_place(self, place: Place) {
   if not @places.has(place) { fail AtlasError.foreign_place(place.name) }
 }
 
 // Fails unless the territory is true to the atlas as it is now. A misspelled country, or an area
 // that was taken before a nearby place or its distance was added, would silently block too little.
-pub fn Atlas.check_territory(self, territory: Territory) {
+internal fn Atlas.check_territory(self, territory: Territory) {
   claim succeeds == is_true_to(territory, self)
 
   match territory {

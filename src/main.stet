@@ -30,7 +30,10 @@ fn main() -> u8 {
     return report_error(2, "{e}")
   }
 
-  case = stagings.parse_case(source, date.day_number()) catch e { return report_error(1, e.message) }
+  case = stagings.parse_case(source, date.day_number()) catch e {
+    return report_error(1, e.message)
+  }
+
   settled = stagings.settle(case) catch e { return report_error(1, e.message()) }
   output = stagings.report_text(settled, case.today)
   io.with_stdout(print => print(output)) catch e {

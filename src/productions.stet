@@ -81,7 +81,7 @@ pub fn keeps_own_premieres(runs: [Run]) -> Bool {
   }
 }
 
-pub fn Production.check_against(self, world: Atlas) {
+internal fn Production.check_against(self, world: Atlas) {
   claim succeeds == is_on_atlas(self, world)
 
   for run in @runs {
@@ -93,11 +93,11 @@ pub fn Production.check_against(self, world: Atlas) {
 pub fn Production.opens_before(self, day: Day) -> Bool { @runs.any(run => run.opens < day) }
 
 // Whether every run would still be on the calendar, which covers the years 0 to 9999.
-pub fn Production.can_move(self, shift: Int) -> Bool {
+internal fn Production.can_move(self, shift: Int) -> Bool {
   @runs.all(run => Day.of(run.opens + shift) is not none and Day.of(run.closes + shift) is not none)
 }
 
-pub fn Production.moved(self, shift: Int) -> Production {
+internal fn Production.moved(self, shift: Int) -> Production {
   require @can_move(shift)
   claim is_moved(result, self, shift)
 
