@@ -65,3 +65,23 @@ test "an accented name matches however it's typed, but not without its accent" {
   expect Territory.region("canada", "QUE\u{301}BEC").has(montreal)
   expect not Territory.region("Canada", "Quebec").has(montreal)
 }
+
+test "a distance to a place from another atlas is refused, and not lost" {
+  var world = Atlas.new(unlisted_farther_than: 100), other = Atlas.new()
+  world.add_place("Chicago", "Midwest", "US")
+  world.add_place("Evanston", "Midwest", "US")
+  other.add_place("EVANSTON", "Midwest", "US")
+  chicago = world.place("Chicago")
+  stranger = other.place("Evanston")
+  expect world.add_distance(chicago, stranger, 14) fails :foreign_place("EVANSTON")
+  expect world.add_distance(stranger, chicago, 14) fails :foreign_place("EVANSTON")
+}
+
+test "a distance to another atlas's namesake isn't given to this one's place" {
+  var world = Atlas.new(), other = Atlas.new()
+  world.add_place("Seattle", "West", "US")
+  world.add_place("Portland", "West", "US")
+  other.add_place("Portland", "Northeast", "US")
+  seattle = world.place("Seattle")
+  expect world.add_distance(seattle, other.place("Portland"), 3100) fails :foreign_place("Portland")
+}
