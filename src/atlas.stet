@@ -69,6 +69,13 @@ pub type Atlas {
     every to: Text { @distances.get((from, to)) == @distances.get((to, from)) }
   }
 
+  // A distance that's filed under any other name would never be found, and so would count as far.
+  claim every from: Text {
+    every to: Text {
+      if @distances.has((from, to)) { @places.any(place => place.name == from) }
+    }
+  }
+
   // Distances are stored by name, and premieres compare countries and regions with `==`.
   claim every a in @places {
     every b in @places { are_spelled_alike(a, b) }
@@ -158,8 +165,21 @@ pub fn Atlas.distance(self, from: Place, to: Place) -> Distance? {
 }
 
 pub fn Atlas.add_distance(edit self, from: Place, to: Place, distance: Distance) fails AtlasError {
+  claim succeeds
+    == (@places.has(from)
+      and @places.has(to)
+      and ((old self).distance(from, to) else distance) == distance)
+
   claim if succeeds {
     @distance(from, to) == distance and @distance(to, from) == distance
+  }
+
+  // No other pair of places gains a distance, and none does if this one is refused.
+  claim every a in @places {
+    every b in @places {
+      @distance(a, b) == (old self).distance(a, b)
+        or (succeeds and ((a, b) == (from, to) or (a, b) == (to, from)))
+    }
   }
 
   // A distance that's been given is never changed or lost.
