@@ -42,7 +42,7 @@ In your own project, run `stet add DIR plays/stagings`, where DIR is this folder
 
 Build places with an `Atlas`, put it in a `Case` with the `Production`s and `Right`s, and call `stagings.settle`. It reads no files and no clock. [examples/two_theaters.stet](examples/two_theaters.stet) is a whole program that does so. `parse_case` reads a `Case` from JSON, and `report_text` words the answer.
 
-`settle` fails with an `AtlasError` if the case doesn't agree with its atlas: a place comes from another atlas, a country or a region has no place in it, or an area from `Atlas.around` has been outdated by a place or a distance that was added later. To mend the last, take the area again.
+`settle` fails with an `AtlasError` if the case doesn't agree with its atlas: a place comes from another atlas, a country or a region has no place in it, or an area from `Atlas.around` has been outdated by a place or a distance that was added later. To mend the last, take the area again. `Atlas.add_distance` also fails for a place from another atlas.
 
 ## What's proved, and what's tested
 
@@ -61,7 +61,7 @@ These are proved of the library's answer. src/promises.stet defines the terms, a
 - A territory's country or region covers its places however either name is capitalized. A radius covers exactly the places that the case's atlas lists as within it, and a missing distance is only taken as far up to `unlisted_farther_than`.
 - `settle` fails exactly when the case doesn't agree with its atlas.
 
-src/atlas.stet proves that an atlas has one spelling for each name, and that a distance holds both ways and isn't changed by a later one.
+src/atlas.stet proves that an atlas has one spelling for each name, and only holds distances between its own places. A distance holds both ways, and isn't changed by a later one.
 
 **Where the proofs stop.** They start at a `Case` and end at a `Settlement`, and cover calls that return, so they don't rule out a panic or a search that takes too long. They rely on Stet's `unicode.name_key` to say which names match, and take the distances, `unlisted_farther_than` and any hand-written list of places as true.
 

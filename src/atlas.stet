@@ -189,6 +189,8 @@ pub fn Atlas.add_distance(edit self, from: Place, to: Place, distance: Distance)
     }
   }
 
+  @check_place(from)
+  @check_place(to)
   if @distance(from, to) is some(known) and known != distance {
     fail AtlasError.conflicting_distance(from.name, to.name)
   }
