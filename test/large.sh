@@ -30,3 +30,38 @@ grep -qxF 'Licenses to offer, guaranteeing 151.00 in all' report
 tours 9 50 | "$PROGRAM" - --today 2030-01-01 > report
 grep -qxF 'Licenses to offer, guaranteeing 5.00 in all' report
 [ "$(grep -c 'Nearest workable dates' report)" = 4 ]
+
+# Prints a case with $1 regions of $2 towns, a mile apart along one road. Each town has distances to
+# the $3 before it. The first town asks for $3 exclusive miles, and the town at their edge for a run.
+gazetteer() {
+  awk -v regions="$1" -v towns="$2" -v reach="$3" 'BEGIN {
+    printf "{\"places\": {\"US\": {"
+    for (region = 0; region < regions; region++) {
+      printf "%s\"Region %d\": [", region ? "," : "", region
+      for (town = 0; town < towns; town++) {
+        printf "%s\"Town %d\"", town ? "," : "", region * towns + town
+      }
+      printf "]"
+    }
+    printf "}}, \"unlisted_farther_than\": %d, \"distances\": [", reach
+    for (town = 0; town < regions * towns; town++) {
+      for (miles = 1; miles <= reach && miles <= town; miles++) {
+        printf "%s[\"town %d\", \"Town %d\", %d]", listed++ ? "," : "", town, town - miles, miles
+      }
+    }
+    dates = "\"opens\": \"2030-01-01\", \"closes\": \"2030-01-05\""
+    printf "], \"requests\": [{\"theater\": \"Owner\", \"guarantee\": 2, \"runs\": ["
+    printf "{\"place\": \"Town 0\", %s, \"exclusive\": {\"radius\": %d}}]},", dates, reach
+    printf "{\"theater\": \"Visitor\", \"guarantee\": 1, \"runs\": ["
+    printf "{\"place\": \"Town %d\", %s}]}]}\n", reach, dates
+  }'
+}
+
+# Each of these needs about a second. The limit is on CPU time, so a busy machine doesn't matter.
+settles_quickly() {
+  gazetteer "$@" > case.json
+  (ulimit -t 20 && "$PROGRAM" case.json --today 2030-01-01 > report)
+  grep -qxF 'Licenses to offer, guaranteeing 2.00 in all' report
+}
+
+settles_quickly 50 100 20
