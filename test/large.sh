@@ -65,3 +65,5 @@ settles_quickly() {
 }
 
 settles_quickly 50 100 20
+settles_quickly 1 800 799  # A whole mileage chart.
+settles_quickly 50 600 0   # Places alone.
