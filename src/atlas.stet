@@ -62,8 +62,13 @@ pub fn AtlasError.message(self) -> Text {
 pub type Atlas {
   pub readonly places: List<Place> = [],
   pub readonly unlisted_farther_than: Distance,
+  by_key: Map<Text, Place> = Map(),
   distances: Map<(Text, Text), Distance> = Map(),
 }
+  // Each place is filed under its name's key, and nothing else is.
+  claim every place in @places { @by_key.get(unicode.name_key(place.name)) == place }
+  claim every key, place in @by_key { @places.has(place) and unicode.name_key(place.name) == key }
+
   // Each distance is stored in both directions.
   claim every from: Text {
     every to: Text { @distances.get((from, to)) == @distances.get((to, from)) }
@@ -99,10 +104,12 @@ pub fn Atlas.add_place(edit self, name: Str, region: Str, country: Str) fails At
     @places == old @places
   }
 
-  if @places.any(place => is_same_name(place.name, name)) { fail AtlasError.repeated_place(name) }
+  key = unicode.name_key(name)
+  if @by_key.has(key) { fail AtlasError.repeated_place(name) }
 
-  in_country = @places.first_where(place => is_same_name(place.country, country))
-  in_region = @places.first_where(place => {
+  // Places tend to come region by region, so a search from the end stops soonest.
+  in_country = @places.last_where(place => is_same_name(place.country, country))
+  in_region = @places.last_where(place => {
     is_same_name(place.country, country) and is_same_name(place.region, region)
   })
 
@@ -127,6 +134,7 @@ pub fn Atlas.add_place(edit self, name: Str, region: Str, country: Str) fails At
     are_spelled_alike(place, added) and are_spelled_alike(added, place)
   }
 
+  @by_key[key] = added
   @places.push(added)
 }
 
@@ -134,8 +142,7 @@ pub fn Atlas.place(self, name: Str) -> Place fails AtlasError {
   claim succeeds == @places.any(place => names_match(place.name, name))
   claim if succeeds { @places.has(result) and names_match(result.name, name) }
 
-  @places.first_where(place => is_same_name(place.name, name))
-    else fail AtlasError.unknown_place(name)
+  @by_key.get(unicode.name_key(name)) else fail AtlasError.unknown_place(name)
 }
 
 pub fn Atlas.country(self, name: Str) -> Territory fails AtlasError {
@@ -224,7 +231,11 @@ pub fn Atlas.around(self, center: Place, radius: Distance) -> Territory fails At
 }
 
 internal fn Atlas.check_place(self, place: Place) {
-  if not @places.has(place) { fail AtlasError.foreign_place(place.name) }
+  claim succeeds == @places.has(place)
+
+  if @by_key.get(unicode.name_key(place.name)) != place {
+    fail AtlasError.foreign_place(place.name)
+  }
 }
 
 // Fails unless the territory is true to the atlas as it is now. A misspelled country, or an area

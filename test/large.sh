@@ -57,7 +57,7 @@ gazetteer() {
   }'
 }
 
-# Each of these needs about a second. The limit is on CPU time, so a busy machine doesn't matter.
+# Each of these needs under a second. The limit is on CPU time, so a busy machine doesn't matter.
 settles_quickly() {
   gazetteer "$@" > case.json
   (ulimit -t 20 && "$PROGRAM" case.json --today 2030-01-01 > report)
