@@ -77,6 +77,39 @@ test "a report names a signed license, and the billing that's left on the same d
     """
 }
 
+test "a holder with two rights is named once, and each right by its territory" {
+  case = Case {
+    atlas: cities,
+    today: 0,
+    requests: [
+      staged_by("Tour", [run_in(:boston, 10, 20), run_in(:limerick, 30, 40)]),
+      staged_by("Tour", [run_in(:chicago, 50, 60)]),
+    ],
+    rights: [
+      Right { holder: Theater("Globe"), territory: :country("US") },
+      Right { holder: Theater("Globe"), territory: :country("Ireland") },
+    ],
+  }
+
+  expect report_from("Holders to ask first", case) == """
+    Holders to ask first
+      Globe, whose right in US doesn't expire, about Tour
+      Globe, whose right in Ireland doesn't expire, about Tour
+
+    Pending
+      Tour, guarantee 0.00
+        boston, 1970-01-11 to 1970-01-21
+        limerick, 1970-01-31 to 1970-02-10
+        Waits for Globe. Its dates are held.
+      Tour, guarantee 0.00
+        chicago, 1970-02-20 to 1970-03-02
+        Waits for Globe. Its dates are held.
+
+    Turned down
+      None
+    """
+}
+
 test "an exclusivity's territory is named" {
   expect territory_text(:world) == "the world"
   expect territory_text(:country("US")) == "US"
