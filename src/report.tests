@@ -1,5 +1,5 @@
 // The wording that examples/nine-theaters.txt doesn't show.
-import ./fixtures { cities, exclusive, place_of, run_in, staged_by }
+import ./fixtures { City, cities, exclusive, place_of, run_in, staged_by }
 import ./productions { Theater }
 import ./rights { Right }
 import ./settlement { Case }
@@ -108,6 +108,44 @@ test "a holder with two rights is named once, and each right by its territory" {
     Turned down
       None
     """
+}
+
+// Few names, so that one theater often appears twice, and in two spellings.
+table Spelling | text: Str {
+  globe        | "Globe"
+  loud_globe   | "GLOBE"
+  lake         | "Lake"
+  shore        | "Shore"
+}
+
+fn has_no_repeats(names: [Str]) -> Bool {
+  Set.of(names.map(name => name.lower_ascii())).size == names.size
+}
+
+test "no list names a theater twice, and no two rights read alike" (
+  asking: [(Spelling, City); 4],
+  holding: [(Spelling, City); 4],
+) {
+  requests = asking.map(((name, city)) => {
+    staged_by(name.text, [run_in(city, 10, 20), run_in(:boston, 30, 40)])
+  })
+
+  rights = holding.map(((name, city)) => {
+    Right { holder: Theater(name.text), territory: :places([place_of(city)]) }
+  })
+
+  lines = report_from("Holders to ask first", Case { atlas: cities, today: 0, requests, rights })
+  var inquiries = Set<Text>()
+  for line in lines.lines() {
+    if line.cut_text(", about ") is (_, some(theaters)) {
+      expect inquiries.add(line)
+      expect has_no_repeats(theaters.split_text(", ").list())
+    }
+
+    if line.cut_text("Waits for ") is (_, some(rest)) {
+      expect has_no_repeats(rest.cut('.').0.split_text(" and ").list())
+    }
+  }
 }
 
 test "an exclusivity's territory is named" {
