@@ -17,7 +17,7 @@ Licenses to offer, guaranteeing 52,500.00 in all
     Evanston, 2028-04-07 to 2028-04-16
 
 Holders to ask first
-  Hudson Workshop, whose right lasts through 2027-03-01, about Bowery Playhouse
+  Hudson Workshop, whose right in New York lasts through 2027-03-01, about Bowery Playhouse
 
 Pending
   Bowery Playhouse, guarantee 25,000.00

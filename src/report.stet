@@ -3,7 +3,7 @@ import time
 import ./alternatives { Alternative }
 import ./atlas { Territory }
 import ./clashes { Clash }
-import ./productions { Day, Money, Production, Run }
+import ./productions { Day, Money, Production, Run, Theater }
 import ./refusals { Refusal }
 import ./settlement { Inquiry, Settlement }
 
@@ -16,7 +16,7 @@ pub fn text(settled: Settlement, today: Day) -> Text {
     match decision.verdict {
       :offered => {}
       :pending(rights, refusal) => {
-        holders = rights.map(right => right.holder.name).join(" and ")
+        holders = distinct_names(rights.map(right => right.holder)).join(" and ")
         pending.add("  {request}    Waits for {holders}. {outlook(refusal)}")
       }
       :turned_down(refusal) => turned_down.add("  {request}{refusal_lines(refusal)}")
@@ -37,6 +37,13 @@ fn section(title: Str, body: Str) -> Text {
 fn date(day: Day) -> time.Date { time.Date.from_day_number(day) }
 fn amount(money: Money) -> Text { money.text().with_commas() }
 fn days(count: Int) -> Text { count.with_noun("day", "days") }
+
+// A theater can hold several rights, or make several requests.
+fn distinct_names(theaters: [Theater]) -> List<Text> {
+  var by_key = Map<Text, Text>()
+  for theater in theaters { _ = by_key.get_or_insert(theater.key, theater.name) }
+  by_key.values()
+}
 
 fn production_lines(production: Production) -> Text {
   var lines = "{production.theater.name}, guarantee {amount(production.guarantee)}\n"
@@ -76,8 +83,9 @@ fn inquiry_line(inquiry: Inquiry) -> Text {
     "doesn't expire"
   }
 
-  theaters = inquiry.waiting.map(request => request.theater.name).join(", ")
-  "  {inquiry.right.holder.name}, whose right {term}, about {theaters}\n"
+  territory = territory_text(inquiry.right.territory)
+  theaters = distinct_names(inquiry.waiting.map(request => request.theater)).join(", ")
+  "  {inquiry.right.holder.name}, whose right in {territory} {term}, about {theaters}\n"
 }
 
 fn outlook(refusal: Refusal?) -> Text {

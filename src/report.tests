@@ -29,8 +29,8 @@ test "a report says who's waiting for whom, and marks a rival that's still pendi
       None
 
     Holders to ask first
-      Globe, whose right doesn't expire, about Lake, Shore
-      Campus, whose right lasts through 1970-01-05, about Shore
+      Globe, whose right in the world doesn't expire, about Lake, Shore
+      Campus, whose right in evanston lasts through 1970-01-05, about Shore
 
     Pending
       Lake, guarantee 2.00
