@@ -50,7 +50,12 @@ pub type Standing = refusals.Standing
 pub type Verdict = settlement.Verdict
 
 // Answers every request. It fails if a place or a territory doesn't agree with the case's atlas.
-pub fn settle(case: Case) -> Settlement fails AtlasError { settlement.settle(case) }
+pub fn settle(case: Case) -> Settlement fails AtlasError {
+  // So all that's proved in src/settlement.stet is true of what a user gets.
+  claim if settlement.settle(case) returns settled { succeeds and result == settled } else { fails }
+
+  settlement.settle(case)
+}
 
 // Reads a case from JSON, in the format that README.md describes.
 pub fn parse_case(source: [u8], today: Day) -> Case fails Invalid { case_file.parse(source, today) }

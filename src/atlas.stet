@@ -104,6 +104,9 @@ pub fn Atlas.add_place(edit self, name: Str, region: Str, country: Str) fails At
     @places == old @places
   }
 
+  // A distance that was lost here would count as far.
+  claim @distances == old @distances and @unlisted_farther_than == old @unlisted_farther_than
+
   key = unicode.name_key(name)
   if @by_key.has(key) { fail AtlasError.repeated_place(name) }
 
@@ -180,6 +183,8 @@ pub fn Atlas.add_distance(edit self, from: Place, to: Place, distance: Distance)
   claim if succeeds {
     @distance(from, to) == distance and @distance(to, from) == distance
   }
+
+  claim @places == old @places and @unlisted_farther_than == old @unlisted_farther_than
 
   // No other pair of places gains a distance, and none does if this one is refused.
   claim every a in @places {
