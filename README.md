@@ -27,10 +27,12 @@ Each suggestion works beside what's licensed, offered and held, but two suggesti
 |-|-|
 | `places` | Place names, by country and then by region. These are the territories of national and regional premieres. |
 | `distances`? | Entries such as `["Chicago", "Evanston", 14]`, in whole miles or any other one unit. |
-| `unlisted_farther_than`? | Your word that all other pairs of places are more than this far apart (0 if left out). A larger radius needs the distance from its center to every place. |
+| `unlisted_farther_than`? | Your word that all other pairs of places are more than this far apart (0 if left out). A pair that you forget counts as far, even if the other distances show that it's near. A larger radius needs the distance from its center to every place. |
 | `requests` | Each has a `theater`, a `guarantee` and `runs`, one for each stop. All guarantees are in one currency. |
 | `licensed`? | Signed productions, including past ones, in the same form. They need no `guarantee`. |
 | `rights`? | Each has a `holder`, a `territory`, `expires`? (its last day) and `declined`?. |
+
+A theater is known only by its name, so give namesakes different ones, such as "Civic Theatre, Akron".
 
 A run has a `place`, the days that it `opens` and `closes`, a `premiere`? (`"world"`, `"national"` or `"regional"`) and `exclusive`?, which has a `radius`, `days_before`? and `days_after`?.
 
@@ -61,7 +63,7 @@ These are proved of the library's answer. src/promises.stet defines the terms, a
 - A territory's country or region covers its places however either name is capitalized. A radius covers exactly the places that the case's atlas lists as within it, and a missing distance is only taken as far up to `unlisted_farther_than`.
 - `settle` fails exactly when the case doesn't agree with its atlas.
 
-src/atlas.stet proves that an atlas has one spelling for each name, and only holds distances between its own places. A distance holds both ways, and isn't changed by a later one.
+src/atlas.stet proves that an atlas has one spelling for each name, and only holds distances between its own places. A distance holds both ways, and isn't changed or lost when a place or another distance is added.
 
 **Where the proofs stop.** They start at a `Case` and end at a `Settlement`, and cover calls that return, so they don't rule out a panic or a search that takes too long. They rely on Stet's `unicode.name_key` to say which names match, and take the distances, `unlisted_farther_than` and any hand-written list of places as true.
 
@@ -76,4 +78,4 @@ src/atlas.stet proves that an atlas has one spelling for each name, and only hol
 
 src/model.tests also compares whole settlements with a model that tries every set of requests and every day.
 
-The search is exact and has no limit, so it can take exponential time. Nine theaters are settled at once, and 100 generated requests took under a second, but much more than 150 that are closely tangled may be impractical.
+The search is exact and has no limit, so it can take exponential time. Nine theaters are settled at once. In generated cases, 150 single runs or 80 tours took under a second, but 100 four-stop tours in one season took 30 seconds and over 600 MB.
