@@ -3,16 +3,8 @@
 ## Open questions
 SPEC.md leaves these open. Each is followed by what the program does today.
 
-- **What makes one set of offers better than another?** The largest total guarantee. A premiere has no value beyond its guarantee.
-- **May another run open on the same day as a premiere?** Not within its territory. The spec only forbids opening before it, but a shared opening night would give the premiere to two theaters.
-- **Does a pending request keep its place?** Yes. It competes like any other, and if it wins, its dates are held. Otherwise a small offer could take its premiere while the holder is still deciding.
 - **What does a right of first refusal block?** Any other theater's request with a run in the right's territory, whatever the run's dates. It doesn't block a run outside that territory, even if that run's exclusive area or premiere reaches into it. So a theater next door can be offered an exclusivity that turns the holder down in its own territory, and the holder isn't asked.
-- **Does a holder's own request take up its right?** No. It competes on its guarantee. If a request that the right blocks outbids it, that one is pending, and the holder is asked.
-- **What if two signed licenses already clash?** They're taken as facts, since their theaters may have agreed to it, and aren't reported. New offers have to respect both.
 - **Should a forgotten distance be caught when the others give it away?** It isn't, since `unlisted_farther_than` is taken at its word. With A to B and B to C at 10 miles each, and A to C left out, C is offered a run inside A's 100 exclusive miles. The case could be refused instead.
-- **Should suggestions be compatible with each other?** They aren't. Each is the nearest for its own theater, so two theaters can both be told that the same national premiere is left. The later one could be given farther dates instead.
-- **Can two theaters share a name?** No. They're taken as one theater, even in different towns, so neither's exclusivity or right binds the other. The case could give each theater an id instead.
-- **How many requests must it handle?** The spec has nine, and the search is exact and has no limit. README.md says where it gets slow. It could stop at a time limit instead, without the promise of the best total.
 
 ## Rules that must always hold
 1. No offered run falls inside another theater's exclusive area and dates, and nobody is offered an exclusivity that another run already breaks.
@@ -21,8 +13,17 @@ SPEC.md leaves these open. Each is followed by what the program does today.
 4. Every request gets one answer, and nobody is turned down without a real obstacle, even if they guarantee nothing.
 5. No other set of compatible requests would guarantee us more.
 6. The dates suggested to a theater really work, and no nearer ones do.
+7. Every clash between two signed licenses is reported, and none that isn't real.
 
 ## Other rules
+- The best set is the one with the largest total guarantee. A premiere has no value beyond its guarantee.
+- The search is exact, and has no limit on its size or its time.
+- A shared opening day destroys a premiere, within that premiere's territory.
+- A pending request competes like any other, and if it wins, its dates are held.
+- A holder's own request competes on its guarantee, and doesn't take up its right.
+- Each suggestion is worked out alone, so two may clash, or be told that the same premiere is left.
+- A theater is known by its name alone. Namesakes are one theater, even in different towns.
+- A clash between signed licenses is only a warning, and new offers have to respect both. Every kind counts, past or future, but having opened in the past isn't one. It's reported under the license that's listed later, in listed order.
 - A tour is licensed whole or not at all. Suggested dates move all of its stops by the same number of days.
 - A tour's stops aren't checked against each other for overlap, so one that's listed twice is offered as it's written.
 - Between sets with the same total, the one with more requests wins, and then the one with the request that's listed first.
