@@ -55,3 +55,85 @@ test "each kind of mistake has its exit code" with scenarios {
     expect run_command("case.json --today 2027-02-30").exit_code == 2
   })
 }
+
+// The example's places and distances, followed by these fields in place of its own.
+fn on_example_map(fields: Str) -> Text {
+  example.utf8_lossy().cut_text(`"rights"`).0 + fields + "}"
+}
+
+fn settle_on(today: Str, input: Str) -> CommandResult {
+  run_command("- --today {today}", input: input)
+}
+
+// Elm City's radius just takes in New York, where Hudson has a right and wants a run.
+const next_door = `
+  "rights": [
+    {"holder": "Hudson Workshop", "territory": {"around": ["New York", 50]}, "expires": "2027-03-01"}
+  ],
+  "requests": [
+    {"theater": "Elm City Stage", "guarantee": 15000, "runs": [
+      {"place": "New Haven", "opens": "2027-10-01", "closes": "2027-10-31",
+       "exclusive": {"radius": 80, "days_after": 180}}
+    ]},
+    {"theater": "Hudson Workshop", "guarantee": 10000, "runs": [
+      {"place": "New York", "opens": "2027-11-05", "closes": "2027-11-28"}
+    ]}
+  ]
+  `
+
+test "a holder is asked about an exclusivity that reaches into its territory" with scenarios {
+  today = each("2027-01-08", "2027-03-01")
+  report = """
+    As of {today}
+
+    Licenses to offer, guaranteeing 0.00 in all
+      None
+
+    Holders to ask first
+      Hudson Workshop, whose right in New York lasts through 2027-03-01, about Elm City Stage
+
+    Pending
+      Elm City Stage, guarantee 15,000.00
+        New Haven, 2027-10-01 to 2027-10-31
+          exclusive in New York, New Haven, from 0 days before to 180 days after
+        Waits for Hudson Workshop. Its dates are held.
+
+    Turned down
+      Hudson Workshop, guarantee 10,000.00
+        New York, 2027-11-05 to 2027-11-28
+        Its run in New York would break the exclusivity of the run in New Haven by Elm City Stage (still pending).
+        Nearest workable dates, 59 days earlier:
+          New York, 2027-09-07 to 2027-09-30
+
+    """
+
+  with_tool(() => {
+    expect settle_on(today, on_example_map(next_door)) == CommandResult { stdout: report }
+  })
+}
+
+test "nobody is asked about a premiere next door, or a radius that stops short" with scenarios {
+  fields = next_door.replace(
+    `"exclusive": {"radius": 80`,
+    `"premiere": "world", "exclusive": {"radius": 79`,
+  )
+  with_tool(() => {
+    printed = settle_on("2027-01-08", on_example_map(fields)).stdout
+    expect printed.contains("guaranteeing 25,000.00 in all")
+    expect printed.contains("Holders to ask first\n  None\n")
+  })
+}
+
+test "the exclusivity next door is offered once the right has ended" with scenarios {
+  declined = next_door.replace(`"expires"`, `"declined": true, "expires"`)
+  with_tool(() => {
+    for printed in [
+      settle_on("2027-03-02", on_example_map(next_door)).stdout,
+      settle_on("2027-01-08", on_example_map(declined)).stdout,
+    ] {
+      expect printed.contains("guaranteeing 15,000.00 in all\n  1. Elm City Stage")
+      expect printed.contains("Holders to ask first\n  None\n")
+      expect printed.contains("Turned down\n  Hudson Workshop")
+    }
+  })
+}
