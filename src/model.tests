@@ -56,6 +56,13 @@ fn harms(a: Production, b: Production) -> Bool {
   }))
 }
 
+// Whether the request would play in the place, or keep others out of it, at any time.
+fn takes_up(request: Production, place: Place) -> Bool {
+  request.runs.any(
+    run => run.place == place or (run.exclusivity is some(terms) and covers(terms.area, place))
+  )
+}
+
 fn works(request: Production, others: [Production], today: Int) -> Bool {
   request.runs.all(run => run.opens >= today)
     and others.all(other => not harms(request, other) and not harms(other, request))
@@ -137,7 +144,7 @@ fn expect_as_modeled(case: Case) {
       not right.is_declined
         and not (right.expires is some(day) and day < case.today)
         and right.holder.name != request.theater.name
-        and request.runs.any(run => covers(right.territory, run.place))
+        and cities.places.any(place => covers(right.territory, place) and takes_up(request, place))
     })
 
     asked = settled.holders_to_ask()

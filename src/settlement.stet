@@ -1,10 +1,10 @@
 // The library's entry point: `settle` answers every request in a case.
 import ./atlas { Atlas }
 import ./lineup
-import ./productions { Day, Money, Production }
+import ./productions { Day, Money, Production, Run }
 import ./promises {
   can_coexist, can_join, granted_count, guaranteed_cents, is_on_atlas, is_possible, is_true_to,
-  must_ask_first,
+  lies_in, must_ask_first, trespasses,
 }
 import ./refusals { Booking, Refusal, has_sound_advice, has_true_reasons }
 import ./rights { Right }
@@ -332,6 +332,22 @@ pub proof fn holders_are_asked_about_what_they_block(
           and decision.verdict is :pending(blocking, _)
           and blocking.has(right) {
         is_blocked
+      }
+    }
+  }
+}
+
+// While its right lasts, a holder can stage a run anywhere in its territory and on any dates,
+// without meeting a run or an exclusivity that we've offered to another theater.
+pub proof fn no_offer_shuts_out_a_holder(case: Case, right: Right, wanted: Run) {
+  require case.rights.has(right), not right.is_declined
+  require case.today <= (right.expires else case.today)
+  require case.atlas.places.has(wanted.place), lies_in(wanted.place, right.territory)
+
+  claim if settle(case) returns settled {
+    every decision in settled.decisions {
+      if decision.verdict is :offered and decision.request.theater.key != right.holder.key {
+        decision.request.runs.all(run => run.place != wanted.place and not trespasses(wanted, run))
       }
     }
   }
