@@ -3,7 +3,6 @@
 ## Open questions
 SPEC.md leaves these open. Each is followed by what the program does today.
 
-- **What does a right of first refusal block?** Any other theater's request with a run in the right's territory, whatever the run's dates. It doesn't block a run outside that territory, even if that run's exclusive area or premiere reaches into it. So a theater next door can be offered an exclusivity that turns the holder down in its own territory, and the holder isn't asked.
 - **Should a forgotten distance be caught when the others give it away?** It isn't, since `unlisted_farther_than` is taken at its word. With A to B and B to C at 10 miles each, and A to C left out, C is offered a run inside A's 100 exclusive miles. The case could be refused instead.
 
 ## Rules that must always hold
@@ -14,13 +13,15 @@ SPEC.md leaves these open. Each is followed by what the program does today.
 5. No other set of compatible requests would guarantee us more.
 6. The dates suggested to a theater really work, and no nearer ones do.
 7. Every clash between two signed licenses is reported, and none that isn't real.
+8. Nobody is offered a run or an exclusivity in another theater's territory while that theater's right of first refusal is in force.
 
 ## Other rules
 - The best set is the one with the largest total guarantee. A premiere has no value beyond its guarantee.
 - The search is exact, and has no limit on its size or its time.
 - A shared opening day destroys a premiere, within that premiere's territory.
+- A right in force blocks another theater's request, whatever its dates, if one of its runs is in the right's territory, or has an exclusive area that shares one of the case's places with it. A premiere alone, billed outside the territory, isn't blocked.
 - A pending request competes like any other, and if it wins, its dates are held.
-- A holder's own request competes on its guarantee, and doesn't take up its right.
+- A holder's own request competes on its guarantee, and doesn't take up its right. That right never blocks it.
 - Each suggestion is worked out alone, so two may clash, or be told that the same premiere is left.
 - A theater is known by its name alone. Namesakes are one theater, even in different towns.
 - A clash between signed licenses is only a warning, and new offers have to respect both. Every kind counts, past or future, but having opened in the past isn't one. It's reported under the license that's listed later, in listed order.

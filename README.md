@@ -52,7 +52,7 @@ These are proved of the library's answer. src/promises.stet defines the terms, a
 
 - No offered or held run falls inside the exclusive area and dates of another theater that's licensed, offered or held, and none of theirs falls inside its own.
 - No offered or held production opens on or before another's premiere within that premiere's territory, or loses its own that way. So it's never promised a premiere that another has.
-- A request is pending exactly when a right of first refusal blocks it.
+- A request is pending exactly when another theater's right of first refusal is in force, and its territory has a place where the request would play or be exclusive. So no offer shuts a holder out of its territory by a run or an exclusivity. A premiere that's billed elsewhere can still be in its way.
 - The holders to ask are exactly those whose rights block a request. Each such right is listed once, with just the requests that it blocks.
 - Every request gets one decision, and no offer opens in the past.
 - A request is only turned down if it opens in the past or clashes with something that's licensed, offered or held, even if it guarantees nothing.

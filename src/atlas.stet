@@ -1,6 +1,6 @@
 // Where the play can be staged: places, the distances between them, and territories.
 import unicode
-import ./promises { are_spelled_alike, is_true_to, lies_in, names_match }
+import ./promises { are_spelled_alike, is_true_to, lies_in, names_match, share_a_place }
 
 // A whole number of miles or kilometers. Any unit works, as long as a case uses only one.
 pub type Distance = Int where it >= 0
@@ -33,6 +33,28 @@ pub fn Territory.has(self, place: Place) -> Bool {
       is_same_name(place.country, country) and is_same_name(place.region, region)
     :places(places) => places.has(place)
     :around(area) => area.places.has(place)
+  }
+}
+
+// Whether some place lies in both. It needs no atlas, since `settle` only accepts a country or a
+// region that has a place in it.
+internal fn Territory.overlaps(self, other: Territory) -> Bool {
+  claim every world: Atlas {
+    if world.places.size > 0 and is_true_to(self, world) and is_true_to(other, world) {
+      result == share_a_place(self, other, world)
+    }
+  }
+
+  match (self, other) {
+    (:places(places), _) => places.any(place => other.has(place))
+    (:around(area), _) => area.places.any(place => other.has(place))
+    (_, :places(places)) => places.any(place => @has(place))
+    (_, :around(area)) => area.places.any(place => @has(place))
+    (:world, _) | (_, :world) => true
+    (:region(our_country, ours), :region(their_country, theirs)) =>
+      is_same_name(our_country, their_country) and is_same_name(ours, theirs)
+    (:country(ours) | :region(ours, _), :country(theirs) | :region(theirs, _)) =>
+      is_same_name(ours, theirs)
   }
 }
 

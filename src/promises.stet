@@ -28,6 +28,10 @@ pub spec fn lies_in(place: Place, territory: Territory) -> Bool {
   }
 }
 
+pub spec fn share_a_place(a: Territory, b: Territory, world: Atlas) -> Bool {
+  world.places.any(place => lies_in(place, a) and lies_in(place, b))
+}
+
 pub spec fn is_within(place: Place, radius: Int, center: Place, world: Atlas) -> Bool {
   world.distance(center, place) is some(distance) and distance <= radius
 }
@@ -109,10 +113,12 @@ pub spec fn can_coexist(a: Production, b: Production) -> Bool {
   honors(a, b) and honors(b, a) and not is_double_booked(a, b)
 }
 
-pub spec fn must_ask_first(right: Right, request: Production, today: Day) -> Bool {
+pub spec fn must_ask_first(right: Right, request: Production, world: Atlas, today: Day) -> Bool {
   if right.is_declined or right.holder.key == request.theater.key { return false }
-  today <= (right.expires else today)
-    and any run in request.runs { lies_in(run.place, right.territory) }
+  today <= (right.expires else today) and any run in request.runs {
+    lies_in(run.place, right.territory)
+      or (run.exclusivity is some(terms) and share_a_place(terms.area, right.territory, world))
+  }
 }
 
 pub spec fn can_join(request: Production, booked: [Production], today: Day) -> Bool {

@@ -30,13 +30,13 @@ test "a report says who's waiting for whom, and marks a rival that's still pendi
 
     Holders to ask first
       Globe, whose right in the world doesn't expire, about Lake, Shore
-      Campus, whose right in evanston lasts through 1970-01-05, about Shore
+      Campus, whose right in evanston lasts through 1970-01-05, about Lake, Shore
 
     Pending
       Lake, guarantee 2.00
         chicago, 1970-01-11 to 1970-01-21
           exclusive in chicago, evanston, from 1 day before to 0 days after
-        Waits for Globe. Its dates are held.
+        Waits for Globe and Campus. Its dates are held.
       Shore, guarantee 1.00
         evanston, 1970-01-09 to 1970-01-10
         Waits for Globe and Campus. As things stand, it would then be turned down.

@@ -1,9 +1,10 @@
 // Rights of first refusal.
-import ./atlas { Territory }
-import ./productions { Day, Production, Theater }
-import ./promises { must_ask_first }
+import ./atlas { Atlas, Territory }
+import ./productions { Day, Production, Run, Theater }
+import ./promises { is_on_atlas, is_true_to, must_ask_first }
 
-// The holder has to be asked before any other theater is licensed in the territory.
+// The holder has to be asked before any other theater is given a run or an exclusivity in the
+// territory.
 pub data Right {
   holder: Theater,
   territory: Territory,
@@ -16,10 +17,18 @@ fn Right.is_in_force(self, today: Day) -> Bool {
   not @is_declined
 }
 
+fn Right.is_touched_by(self, run: Run) -> Bool {
+  @territory.has(run.place) or (run.exclusivity is some(terms) and terms.area.overlaps(@territory))
+}
+
 pub fn Right.blocks(self, request: Production, today: Day) -> Bool {
-  claim result == must_ask_first(self, request, today)
+  claim every world: Atlas {
+    if is_true_to(@territory, world) and is_on_atlas(request, world) {
+      result == must_ask_first(self, request, world, today)
+    }
+  }
 
   @is_in_force(today)
     and not @holder.is_same_as(request.theater)
-    and request.runs.any(run => @territory.has(run.place))
+    and request.runs.any(run => @is_touched_by(run))
 }

@@ -64,11 +64,14 @@ pub spec fn has_true_standing(rival: Booking, case: Case, decisions: [Decision])
 
 // Whether the request is pending exactly if a right blocks it, and waits for exactly those rights.
 pub spec fn respects_rights(decision: Decision, case: Case) -> Bool {
-  :pending(awaited, _) = decision.verdict
-    else return case.rights.all(right => not must_ask_first(right, decision.request, case.today))
+  :pending(awaited, _) = decision.verdict else return case.rights.all(
+    right => not must_ask_first(right, decision.request, case.atlas, case.today)
+  )
 
   awaited.size > 0
-    and awaited == case.rights.filter(right => must_ask_first(right, decision.request, case.today))
+    and awaited == case.rights.filter(
+      right => must_ask_first(right, decision.request, case.atlas, case.today)
+    )
 }
 
 pub spec fn agrees_with_its_atlas(case: Case) -> Bool {
@@ -223,7 +226,7 @@ fn Case.bookings(self, chosen: [Size]) -> List<Booking> {
 
 fn Case.decide(self, request: Production, is_chosen: Bool, bookings: [Booking]) -> Decision {
   claim result.request == request and has_its_dates(result) == is_chosen
-  claim respects_rights(result, self)
+  claim if agrees_with_its_atlas(self) and @requests.has(request) { respects_rights(result, self) }
   claim if result.verdict is :turned_down(reasons) | :pending(_, some(reasons)) {
     refusals.explains(reasons, request, bookings, @today)
   }
@@ -309,7 +312,7 @@ pub proof fn holders_are_asked_about_what_they_block(
 ) {
   spec is_blocked = case.rights.has(right)
     and case.requests.has(request)
-    and must_ask_first(right, request, case.today)
+    and must_ask_first(right, request, case.atlas, case.today)
 
   claim if settle(case) returns settled {
     is_blocked == settled.holders_to_ask()
