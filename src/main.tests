@@ -65,11 +65,14 @@ fn settle_on(today: Str, input: Str) -> CommandResult {
   run_command("- --today {today}", input: input)
 }
 
-// Elm City's radius just takes in New York, where Hudson has a right and wants a run.
-const next_door = `
+const hudsons_right = `
   "rights": [
     {"holder": "Hudson Workshop", "territory": {"around": ["New York", 50]}, "expires": "2027-03-01"}
   ],
+  `
+
+// Elm City's radius just takes in New York, where Hudson has its right and wants a run.
+const next_door = hudsons_right + `
   "requests": [
     {"theater": "Elm City Stage", "guarantee": 15000, "runs": [
       {"place": "New Haven", "opens": "2027-10-01", "closes": "2027-10-31",
@@ -134,6 +137,58 @@ test "the exclusivity next door is offered once the right has ended" with scenar
       expect printed.contains("guaranteeing 15,000.00 in all\n  1. Elm City Stage")
       expect printed.contains("Holders to ask first\n  None\n")
       expect printed.contains("Turned down\n  Hudson Workshop")
+    }
+  })
+}
+
+fn without_chicago_to_milwaukee(input: Str) -> Text {
+  input.replace(`["Chicago", "Milwaukee", 92],`, "")
+}
+
+const cream_city = `
+  {"theater": "Cream City Players", "guarantee": 4000, "runs": [
+    {"place": "Milwaukee", "opens": "2027-10-01", "closes": "2027-10-10"}
+  ]}
+  `
+
+// By way of Evanston, Milwaukee is at most 94 miles from Chicago.
+fn lakefront_with_radius(radius: Int) -> Text {
+  lakefront = `
+    {"theater": "Lakefront Rep", "guarantee": 18000, "runs": [
+      {"place": "Chicago", "opens": "2027-09-10", "closes": "2027-10-17", "exclusive": {"radius": R}}
+    ]}
+    `.replace(": R", ": {radius}")
+  on_example_map(hudsons_right + `"requests": [` + lakefront + "," + cream_city + "]")
+}
+
+test "a case is refused if it forgets a distance that two others put within a radius"
+    with scenarios {
+  with_tool(() => {
+    expect settle_on("2027-01-08", without_chicago_to_milwaukee(lakefront_with_radius(94)))
+      == CommandResult {
+        exit_code: 1,
+        stderr: "stagings: Lakefront Rep: the distance from Chicago to Milwaukee is needed\n",
+      }
+  })
+}
+
+test "a place is far if two distances exceed the radius, or if it's listed as far" with scenarios {
+  input = each(
+    without_chicago_to_milwaukee(lakefront_with_radius(93)),
+    lakefront_with_radius(100).replace(`"Milwaukee", 92`, `"Milwaukee", 120`),
+  )
+  with_tool(() => {
+    expect settle_on("2027-01-08", input).stdout.contains("guaranteeing 22,000.00 in all")
+  })
+}
+
+test "a right's radius needs a forgotten distance too" with scenarios {
+  right = `{"holder": "Lakefront Rep", "territory": {"around": ["Chicago", 100]}}`
+  input = on_example_map(`"rights": [` + right + `], "requests": [` + cream_city + "]")
+  with_tool(() => {
+    expect settle_on("2027-01-08", without_chicago_to_milwaukee(input)) == CommandResult {
+      exit_code: 1,
+      stderr: "stagings: the right of Lakefront Rep: the distance from Chicago to Milwaukee is needed\n",
     }
   })
 }

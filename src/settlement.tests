@@ -190,6 +190,23 @@ test "an area outlasts a new place only if that's known to be outside it" {
   expect settle(neighbors(world, wide, "Boston")) fails :missing_distance("Chicago", "Boston")
 }
 
+test "an area is refused if distances that were added later show that one was forgotten" {
+  var world = only_chicago()
+  world.add_place("Evanston", "Midwest", "US")
+  world.add_place("Milwaukee", "Midwest", "US")
+  chicago = world.place("Chicago")
+  evanston = world.place("Evanston")
+  world.add_distance(chicago, evanston, 14)
+  area = world.around(chicago, 94)
+  world.add_distance(world.place("Milwaukee"), evanston, 80)
+
+  case = neighbors(world, area, "Milwaukee")
+  alone = Case { ..case, requests: [case.requests[1]] }
+  signed = Case { ..alone, licensed: [case.requests[0]] }
+  held = Case { ..alone, rights: [Right { holder: Theater("Holder"), territory: area }] }
+  expect settle(each(case, signed, held)) fails :missing_distance("Chicago", "Milwaukee")
+}
+
 fn with_right_in(territory: Territory) -> Case {
   Case { ..contested(), rights: [Right { holder: Theater("Holder"), territory }] }
 }
