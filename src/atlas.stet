@@ -1,6 +1,8 @@
 // Where the play can be staged: places, the distances between them, and territories.
 import unicode
-import ./promises { are_spelled_alike, is_true_to, lies_in, names_match, share_a_place }
+import ./promises {
+  are_spelled_alike, is_true_to, lies_in, names_match, needs_distance, share_a_place,
+}
 
 // A whole number of miles or kilometers. Any unit works, as long as a case uses only one.
 pub type Distance = Int where it >= 0
@@ -246,6 +248,7 @@ pub fn Atlas.around(self, center: Place, radius: Distance) -> Territory fails At
   }
 
   claim if succeeds and @places.has(center) { is_true_to(result, self) }
+  claim fails == @places.any(place => needs_distance(place, radius, center, self))
 
   if radius > @unlisted_farther_than
       and @places.first_where(place => @distance(center, place) is none) is some(unmeasured) {

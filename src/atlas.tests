@@ -1,3 +1,4 @@
+import random
 import ./fixtures { City, cities, place_of, small_atlas }
 
 fn members(territory: Territory) -> List<City> {
@@ -84,4 +85,41 @@ test "a distance to another atlas's namesake isn't given to this one's place" {
   other.add_place("Portland", "Northeast", "US")
   seattle = world.place("Seattle")
   expect world.add_distance(seattle, other.place("Portland"), 3100) fails :foreign_place("Portland")
+}
+
+test "a radius needs just the distances that a plain chart says it does" (seed: u32) {
+  var rng = random.new(seed), world = Atlas.new(unlisted_farther_than: 10)
+  for city in City.all { world.add_place(city.name, city.region, city.country) }
+  places = copy world.places
+
+  // The distances come in any order and direction, and needn't be those of any real map.
+  var chart = List.filled_by(5, a => List.filled_by(5, b => if a == b { some(0) } else { none }))
+  for _ in 0..rng.below(16) {
+    (a, b) = (rng.below(5), rng.below(5))
+    miles = chart[a][b] else rng.below(9)
+    world.add_distance(places[a], places[b], miles)
+    chart[a][b] = miles
+    chart[b][a] = miles
+  }
+
+  for center, row in chart {
+    for radius in 0..12 {
+      needed = City.all.first_where(city => {
+        is_given_away = any via in 0..5 {
+          row[via] is some(x) and chart[via][Int(city)] is some(y) and x + y <= radius
+        }
+
+        row[Int(city)] is none and (is_given_away or radius > 10)
+      })
+
+      if needed is some(city) {
+        expect world.around(places[center], radius) fails :missing_distance(from, to)
+          and from == places[center].name
+          and to == city.name
+      } else {
+        expect members(world.around(places[center], radius))
+          == City.all.filter(city => row[Int(city)] is some(miles) and miles <= radius)
+      }
+    }
+  }
 }

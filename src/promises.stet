@@ -36,6 +36,19 @@ pub spec fn is_within(place: Place, radius: Int, center: Place, world: Atlas) ->
   world.distance(center, place) is some(distance) and distance <= radius
 }
 
+// Whether two listed distances, through any place, add up to the radius or less.
+pub spec fn is_within_two_legs(place: Place, radius: Int, center: Place, world: Atlas) -> Bool {
+  any via in world.places {
+    world.distance(center, via) is some(first) and is_within(place, radius - first, via, world)
+  }
+}
+
+// Whether the place has no listed distance from the center, and can't be taken as outside the radius.
+pub spec fn needs_distance(place: Place, radius: Int, center: Place, world: Atlas) -> Bool {
+  world.distance(center, place) is none
+    and (radius > world.unlisted_farther_than or is_within_two_legs(place, radius, center, world))
+}
+
 // Whether the atlas knows all that the territory names, and gives its radius the same places.
 pub spec fn is_true_to(territory: Territory, world: Atlas) -> Bool {
   opaque
@@ -46,8 +59,7 @@ pub spec fn is_true_to(territory: Territory, world: Atlas) -> Bool {
     :around(area) => world.places.has(area.center)
       and area.places
         == world.places.filter(place => is_within(place, area.radius, area.center, world))
-      and (area.radius <= world.unlisted_farther_than
-        or world.places.all(place => world.distance(area.center, place) is not none))
+      and not world.places.any(place => needs_distance(place, area.radius, area.center, world))
   }
 }
 

@@ -4,7 +4,7 @@ import ./lineup
 import ./productions { Day, Money, Production, Run }
 import ./promises {
   can_coexist, can_join, granted_count, guaranteed_cents, is_on_atlas, is_possible, is_true_to,
-  lies_in, must_ask_first, trespasses,
+  is_within_two_legs, lies_in, must_ask_first, trespasses,
 }
 import ./refusals { Booking, Refusal, has_sound_advice, has_true_reasons }
 import ./rights { Right }
@@ -351,6 +351,39 @@ pub proof fn no_offer_shuts_out_a_holder(case: Case, right: Right, wanted: Run) 
     every decision in settled.decisions {
       if decision.verdict is :offered and decision.request.theater.key != right.holder.key {
         decision.request.runs.all(run => run.place != wanted.place and not trespasses(wanted, run))
+      }
+    }
+  }
+}
+
+// Whether the case's own figures put the visitor inside the owner's exclusive radius and dates. Two
+// distances only count where the direct one isn't listed.
+pub spec fn is_shown_to_trespass(visitor: Run, owner: Run, world: Atlas) -> Bool {
+  terms = owner.exclusivity else return false
+  :around(area) = terms.area else return false
+  is_inside = match world.distance(area.center, visitor.place) {
+    some(listed) => listed <= area.radius
+    none => is_within_two_legs(visitor.place, area.radius, area.center, world)
+  }
+
+  is_inside
+    and visitor.closes >= owner.opens - terms.days_before
+    and visitor.opens <= owner.closes + terms.days_after
+}
+
+// This goes by the distances themselves, and not by the places that an area lists.
+pub proof fn no_offer_is_shown_to_trespass(case: Case) {
+  claim if settle(case) returns settled {
+    every decision in settled.decisions {
+      every rival in going_ahead(case, settled.decisions) {
+        if has_its_dates(decision) and rival.theater.key != decision.request.theater.key {
+          every ours in decision.request.runs {
+            every theirs in rival.runs {
+              not is_shown_to_trespass(ours, theirs, case.atlas)
+                and not is_shown_to_trespass(theirs, ours, case.atlas)
+            }
+          }
+        }
       }
     }
   }
