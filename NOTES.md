@@ -1,9 +1,7 @@
 # Notes
 
 ## Open questions
-SPEC.md leaves these open. Each is followed by what the program does today.
-
-- **Should a forgotten distance be caught when the others give it away?** It isn't, since `unlisted_farther_than` is taken at its word. With A to B and B to C at 10 miles each, and A to C left out, C is offered a run inside A's 100 exclusive miles. The case could be refused instead.
+None.
 
 ## Rules that must always hold
 1. No offered run falls inside another theater's exclusive area and dates, and nobody is offered an exclusivity that another run already breaks.
@@ -14,6 +12,7 @@ SPEC.md leaves these open. Each is followed by what the program does today.
 6. The dates suggested to a theater really work, and no nearer ones do.
 7. Every clash between two signed licenses is reported, and none that isn't real.
 8. Nobody is offered a run or an exclusivity in another theater's territory while that theater's right of first refusal is in force.
+9. No offered run falls inside another theater's exclusive radius and dates, where one listed distance or two show it to be inside. Two only count where the direct one isn't listed, since a listed distance is always taken as given.
 
 ## Other rules
 - The best set is the one with the largest total guarantee. A premiere has no value beyond its guarantee.
@@ -34,6 +33,7 @@ SPEC.md leaves these open. Each is followed by what the program does today.
 - A request can open today, but not earlier.
 - A blocked request stays pending even if it would be turned down anyway, and the report says what's in its way.
 - A request that loses to a pending one is turned down, and the report marks that rival as still pending.
+- A case is refused if a radius needs a distance that's left out, in a request, a signed license or a right, even one that has ended. The message names the first place, in the order of `places`, whose distance is needed, whether because of `unlisted_farther_than` or of two listed distances.
 - A radius includes its edge, and every period includes its first and last days.
 - A theater's requests are separate productions, not alternatives. Its exclusivity doesn't bind it, but it can't be licensed twice for one place and day, and its own earlier run destroys its premiere.
 - A case is refused if a tour's stop opens on or before that tour's own premiere, within the premiere's territory.

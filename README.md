@@ -27,10 +27,12 @@ Each suggestion works beside what's licensed, offered and held, but two suggesti
 |-|-|
 | `places` | Place names, by country and then by region. These are the territories of national and regional premieres. |
 | `distances`? | Entries such as `["Chicago", "Evanston", 14]`, in whole miles or any other one unit. |
-| `unlisted_farther_than`? | Your word that all other pairs of places are more than this far apart (0 if left out). A pair that you forget counts as far, even if the other distances show that it's near. A larger radius needs the distance from its center to every place. |
+| `unlisted_farther_than`? | Your word that all other pairs of places are more than this far apart (0 if left out). A larger radius needs the distance from its center to every place. |
 | `requests` | Each has a `theater`, a `guarantee` and `runs`, one for each stop. All guarantees are in one currency. |
 | `licensed`? | Signed productions, including past ones, in the same form. They need no `guarantee`. |
 | `rights`? | Each has a `holder`, a `territory`, `expires`? (its last day) and `declined`?. |
+
+A case is refused if a place has no listed distance from a radius's center, but two listed distances through a third place add up to that radius or less. **That's the only forgotten distance that's caught.** Any other pair that's left out counts as far, even if three or more distances in a row show that it's near. A listed distance is always taken as given, even if two others add up to less.
 
 A theater is known only by its name, so give namesakes different ones, such as "Civic Theatre, Akron".
 
@@ -44,7 +46,7 @@ In your own project, run `stet add DIR plays/stagings`, where DIR is this folder
 
 Build places with an `Atlas`, put it in a `Case` with the `Production`s and `Right`s, and call `stagings.settle`. It reads no files and no clock. [examples/two_theaters.stet](examples/two_theaters.stet) is a whole program that does so. `parse_case` reads a `Case` from JSON, and `report_text` words the answer.
 
-`settle` fails with an `AtlasError` if the case doesn't agree with its atlas: a place comes from another atlas, a country or a region has no place in it, or an area from `Atlas.around` has been outdated by a place or a distance that was added later. To mend the last, take the area again. `Atlas.add_distance` also fails for a place from another atlas.
+`settle` fails with an `AtlasError` if the case doesn't agree with its atlas: a place comes from another atlas, a country or a region has no place in it, or an area from `Atlas.around` has been outdated by a place or a distance that was added later. To mend the last, take the area again. `Atlas.around` fails if its radius needs a distance that's missing, and so does `settle` if the radius has come to need one since. `Atlas.add_distance` also fails for a place from another atlas.
 
 ## What's proved, and what's tested
 
@@ -60,7 +62,8 @@ These are proved of the library's answer. src/promises.stet defines the terms, a
 - No compatible set of requests guarantees more than those that are offered or held, or as much with more requests. Offers are ranked by guarantee, and the total is theirs alone.
 - The nearest dates work, and no smaller move of the whole request does. If it finds none, no move would work.
 - A suggestion with a lesser billing works, changes only the request's dates and billings, and raises no billing. It's on the nearest dates that any lesser billing allows, and it's made exactly when those are nearer than any on the requested terms.
-- A territory's country or region covers its places however either name is capitalized. A radius covers exactly the places that the case's atlas lists as within it, and a missing distance is only taken as far up to `unlisted_farther_than`.
+- A territory's country or region covers its places however either name is capitalized. A radius covers exactly the places that the case's atlas lists as within it, and a radius is refused exactly when it needs a missing distance: one that `unlisted_farther_than` doesn't vouch for, or that two listed distances put within it.
+- No offered or held run falls inside the exclusive radius and dates of another theater that's licensed, offered or held, where the listed distance shows it to be inside, or where there's none and two listed distances do.
 - `settle` fails exactly when the case doesn't agree with its atlas.
 
 src/atlas.stet proves that an atlas has one spelling for each name, and only holds distances between its own places. A distance holds both ways, and isn't changed or lost when a place or another distance is added.

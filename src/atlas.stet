@@ -1,7 +1,8 @@
 // Where the play can be staged: places, the distances between them, and territories.
 import unicode
 import ./promises {
-  are_spelled_alike, is_true_to, lies_in, names_match, needs_distance, share_a_place,
+  are_spelled_alike, is_true_to, is_within_two_legs, lies_in, names_match, needs_distance,
+  share_a_place,
 }
 
 // A whole number of miles or kilometers. Any unit works, as long as a case uses only one.
@@ -87,7 +88,7 @@ pub type Atlas {
   pub readonly places: List<Place> = [],
   pub readonly unlisted_farther_than: Distance,
   by_key: Map<Text, Place> = Map(),
-  distances: Map<(Text, Text), Distance> = Map(),
+  distances: Map<Text, Map<Text, Distance>> = Map(),  // By where from, and then by where to.
 }
   // Each place is filed under its name's key, and nothing else is.
   claim every place in @places { @by_key.get(unicode.name_key(place.name)) == place }
@@ -95,14 +96,14 @@ pub type Atlas {
 
   // Each distance is stored in both directions.
   claim every from: Text {
-    every to: Text { @distances.get((from, to)) == @distances.get((to, from)) }
+    every to: Text {
+      @distances.get(from)?.get(to) == @distances.get(to)?.get(from)
+    }
   }
 
   // A distance that's filed under any other name would never be found, and so would count as far.
   claim every from: Text {
-    every to: Text {
-      if @distances.has((from, to)) { @places.any(place => place.name == from) }
-    }
+    if @distances.has(from) { @places.any(place => place.name == from) }
   }
 
   // Distances are stored by name, and premieres compare countries and regions with `==`.
@@ -110,7 +111,8 @@ pub type Atlas {
     every b in @places { are_spelled_alike(a, b) }
   }
 
-// The caller vouches that places with no listed distance are more than this far apart.
+// The caller vouches that places with no listed distance are more than this far apart. `around`
+// doesn't take its word where two listed distances put a place within the radius.
 pub fn Atlas.new(unlisted_farther_than: Distance = 0) -> Atlas { Atlas { unlisted_farther_than } }
 
 fn is_same_name(a: Str, b: Str) -> Bool { a == b or unicode.name_key(a) == unicode.name_key(b) }
@@ -195,7 +197,7 @@ pub fn Atlas.region(self, country: Str, name: Str) -> Territory fails AtlasError
 }
 
 pub fn Atlas.distance(self, from: Place, to: Place) -> Distance? {
-  if from == to { 0 } else { @distances.get((from.name, to.name)) }
+  if from == to { 0 } else { @distances.get(from.name)?.get(to.name) }
 }
 
 pub fn Atlas.add_distance(edit self, from: Place, to: Place, distance: Distance) fails AtlasError {
@@ -231,8 +233,8 @@ pub fn Atlas.add_distance(edit self, from: Place, to: Place, distance: Distance)
     fail AtlasError.conflicting_distance(from.name, to.name)
   }
 
-  @distances[(from.name, to.name)] = distance
-  @distances[(to.name, from.name)] = distance
+  @distances.get_or_insert(from.name, Map()).put(to.name, distance)
+  @distances.get_or_insert(to.name, Map()).put(from.name, distance)
 }
 
 // Returns the places at most `radius` from the center. It fails if a distance that matters is
@@ -250,14 +252,69 @@ pub fn Atlas.around(self, center: Place, radius: Distance) -> Territory fails At
   claim if succeeds and @places.has(center) { is_true_to(result, self) }
   claim fails == @places.any(place => needs_distance(place, radius, center, self))
 
-  if radius > @unlisted_farther_than
-      and @places.first_where(place => @distance(center, place) is none) is some(unmeasured) {
+  if @first_needing_distance(center, radius) is some(unmeasured) {
     fail AtlasError.missing_distance(center.name, unmeasured.name)
   }
 
   places =
     @places.filter(place => @distance(center, place) is some(distance) and distance <= radius)
   :around(Frozen.of(Area { center, radius, places }))
+}
+
+// The first place that has no listed distance from the center, and may be within the radius.
+fn Atlas.first_needing_distance(self, center: Place, radius: Distance) -> read Place? {
+  from self
+  claim result == @places.first_where(place => needs_distance(place, radius, center, self))
+
+  unmeasured = try @places.first_where(place => @distance(center, place) is none)
+  if radius > @unlisted_farther_than { return unmeasured }
+
+  reached = @names_within_two_legs(center, radius)
+  @places.first_where(place => reached.has(place.name) and @distance(center, place) is none)
+}
+
+// This only visits the neighbors of nearby places, so it's quick in a large atlas.
+fn Atlas.names_within_two_legs(self, center: Place, radius: Distance) -> Set<Text> {
+  claim every place in @places {
+    if @distance(center, place) is none {
+      result.has(place.name) == is_within_two_legs(place, radius, center, self)
+    }
+  }
+
+  var reached = Set<Text>()
+  first_legs = @distances.get(center.name) else return reached
+  for via, first in first_legs {
+    invariant every name: Text {
+      reached.has(name) == any done in @places {
+        not _rest.has(done.name) and @has_route(center.name, done.name, name, radius)
+      }
+    }
+
+    if first <= radius { @add_neighbors(via, radius - first, edit reached) }
+  }
+
+  reached
+}
+
+// Adds the name of each place that's listed as within the radius.
+fn Atlas.add_neighbors(self, center: Text, radius: Distance, edit names: Set<Text>) {
+  claim every name: Text {
+    names.has(name)
+      == ((old names).has(name)
+        or (@distances.get(center)?.get(name) is some(distance) and distance <= radius))
+  }
+
+  legs = @distances.get(center) else return
+  for name, distance in legs {
+    if distance <= radius { names.add(name) }
+  }
+}
+
+// Whether both legs are listed, and add up to the radius or less.
+spec fn Atlas.has_route(self, from: Text, via: Text, to: Text, radius: Int) -> Bool {
+  @distances.get(from)?.get(via) is some(first)
+    and @distances.get(via)?.get(to) is some(second)
+    and first + second <= radius
 }
 
 internal fn Atlas.check_place(self, place: Place) {

@@ -123,3 +123,23 @@ test "a radius needs just the distances that a plain chart says it does" (seed: 
     }
   }
 }
+
+test "two distances are added up exactly, however long they are" {
+  var world = Atlas.new(unlisted_farther_than: Int.max_value())
+  for name in ["Earth", "Vega", "Deneb"] { world.add_place(name, "Orion Arm", "Milky Way") }
+  [earth, vega, deneb] = copy world.places else panic("there are three")
+  world.add_distance(earth, vega, Int.max_value() - 1)
+  world.add_distance(vega, deneb, 2)
+  expect not world.around(earth, Int.max_value()).has(deneb)
+}
+
+test "it takes two distances to give a forgotten one away, and three don't" {
+  var world = Atlas.new(unlisted_farther_than: 100)
+  for name in ["A", "B", "C", "D"] { world.add_place(name, "Road", "US") }
+  [a, b, c, d] = copy world.places else panic("there are four")
+  for (from, to) in [(a, b), (b, c), (c, d)] { world.add_distance(from, to, 10) }
+  expect world.around(a, 100) fails :missing_distance("A", "C")
+
+  world.add_distance(a, c, 95)
+  expect world.around(a, 100) is :around(area) and area.places == [a, b, c]
+}

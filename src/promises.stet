@@ -43,7 +43,8 @@ pub spec fn is_within_two_legs(place: Place, radius: Int, center: Place, world: 
   }
 }
 
-// Whether the place has no listed distance from the center, and can't be taken as outside the radius.
+// Whether the place has no listed distance from the center, and can't be taken as outside the
+// radius.
 pub spec fn needs_distance(place: Place, radius: Int, center: Place, world: Atlas) -> Bool {
   world.distance(center, place) is none
     and (radius > world.unlisted_farther_than or is_within_two_legs(place, radius, center, world))

@@ -387,4 +387,31 @@ pub proof fn no_offer_is_shown_to_trespass(case: Case) {
       }
     }
   }
+
+  // A run that's shown to be inside an area is one that the area lists.
+  prove every owner: Production {
+    every visitor: Production {
+      if is_on_atlas(owner, case.atlas) and is_on_atlas(visitor, case.atlas) {
+        every run in owner.runs {
+          every visit in visitor.runs {
+            if is_shown_to_trespass(visit, run, case.atlas) { trespasses(visit, run) }
+          }
+        }
+      }
+    }
+  }
+
+  prove if settle(case) returns settled {
+    every rival in going_ahead(case, settled.decisions) { is_on_atlas(rival, case.atlas) }
+  }
+
+  prove if settle(case) returns settled {
+    every decision in settled.decisions {
+      every rival in going_ahead(case, settled.decisions) {
+        if has_its_dates(decision) and rival.theater.key != decision.request.theater.key {
+          is_on_atlas(decision.request, case.atlas) and can_coexist(decision.request, rival)
+        }
+      }
+    }
+  }
 }
