@@ -49,6 +49,10 @@ internal fn Territory.overlaps(self, other: Territory) -> Bool {
   }
 
   match (self, other) {
+    (:around(ours), :around(theirs)) => {
+      inside = Set.of(ours.places)  // Two large areas would be slow to compare pair by pair.
+      theirs.places.any(place => inside.has(place))
+    }
     (:places(places), _) => places.any(place => other.has(place))
     (:around(area), _) => area.places.any(place => other.has(place))
     (_, :places(places)) => places.any(place => @has(place))
