@@ -48,6 +48,18 @@ internal fn Territory.overlaps(self, other: Territory) -> Bool {
     }
   }
 
+  prove every world: Atlas {
+    if is_true_to(self, world) and self is :around(area) {
+      every place in area.places { world.places.has(place) and lies_in(place, self) }
+    }
+  }
+
+  prove every world: Atlas {
+    if is_true_to(other, world) and other is :around(area) {
+      every place in area.places { world.places.has(place) and lies_in(place, other) }
+    }
+  }
+
   match (self, other) {
     (:around(ours), :around(theirs)) => {
       inside = Set.of(ours.places)  // Two large areas would be slow to compare pair by pair.
