@@ -13,6 +13,7 @@ import ./src/refusals
 import ./src/report
 import ./src/rights
 import ./src/settlement
+import ./src/signed
 
 // Where the play can be staged.
 pub type Area = atlas.Area
@@ -46,6 +47,7 @@ pub type Obstacle = refusals.Obstacle
 pub type Reason = clashes.Reason
 pub type Refusal = refusals.Refusal
 pub type Settlement = settlement.Settlement
+pub type SignedClash = signed.SignedClash
 pub type Standing = refusals.Standing
 pub type Verdict = settlement.Verdict
 

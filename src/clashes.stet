@@ -63,6 +63,10 @@ pub spec fn is_real(clash: Clash, request: Production, rival: Production) -> Boo
 
 pub fn between(request: Production, rival: Production) -> List<Clash> {
   claim every clash in result { is_real(clash, request, rival) }
+  claim every clash: Clash {
+    if is_real(clash, request, rival) { result.has(clash) }
+  }
+
   claim result.is_empty() == can_coexist(request, rival)
 
   is_same_theater = request.theater.is_same_as(rival.theater)

@@ -8,6 +8,7 @@ import ./productions { Exclusivity, Money, Premiere, Production, Run, Theater }
 import ./refusals { Refusal }
 import ./rights { Right }
 import ./settlement { Case }
+import ./signed { SignedClash }
 
 // Every generated date and exclusion period lies well within this many days of every other.
 const horizon = 70
@@ -135,9 +136,22 @@ fn expect_refusal(refusal: Refusal, request: Production, others: [Production], t
   }
 }
 
+fn expect_signed_clashes(found: [SignedClash], licensed: [Production]) {
+  var expected = List<(Production, List<Production>)>()
+  for at, license in licensed {
+    rivals = licensed[..at].filter(other => harms(license, other) or harms(other, license))
+    if not rivals.is_empty() { expected.push((license, rivals)) }
+  }
+
+  expect expected == found.map(
+    entry => (entry.license, entry.obstacles.map(obstacle => obstacle.rival.production))
+  )
+}
+
 fn expect_as_modeled(case: Case) {
   lineup = best_lineup(case)
   settled = settlement.settle(case)
+  expect_signed_clashes(settled.signed_clashes, case.licensed)
   expect settled.decisions.map(decision => decision.request) == case.requests
   for at, request in case.requests {
     holders = case.rights.filter(right => {
@@ -219,4 +233,10 @@ test "a settlement matches the model" (seed: u32) {
     licensed: List.filled_by(rng.below(3), _ => random_production(edit rng)),
     rights: List.filled_by(rng.below(4), _ => random_right(edit rng)),
   })
+}
+
+test "many signed licenses, past or future, clash as the model says" (seed: u32) {
+  var rng = random.new(seed)
+  licensed = List.filled_by(rng.below(9), _ => random_production(edit rng))
+  expect_as_modeled(Case { atlas: cities, today: rng.below(50), requests: [], licensed })
 }

@@ -8,6 +8,7 @@ import ./promises {
 }
 import ./refusals { Booking, Refusal, has_sound_advice, has_true_reasons }
 import ./rights { Right }
+import ./signed { SignedClash }
 
 pub data Case {
   atlas: Atlas,
@@ -30,8 +31,10 @@ pub type Verdict =
 
 pub data Decision { request: Production, verdict: Verdict }
 
-// There's one decision for each request, in the same order.
-pub data Settlement { decisions: List<Decision> }
+pub data Settlement {
+  decisions: List<Decision>,               // One for each request, in the same order.
+  signed_clashes: List<SignedClash> = [],  // These are only a warning, and change no decision.
+}
 
 // A holder who has to be asked, and the requests that are waiting for the answer.
 pub data Inquiry { right: Right, waiting: List<Production> }
@@ -158,6 +161,10 @@ pub fn settle(case: Case) -> Settlement {
     }
   }
 
+  claim if succeeds {
+    signed.reports_every_clash(result.signed_clashes, case.licensed)
+  }
+
   case.check_against_atlas()
 
   // Rights play no part in the choice, so the end of one never takes away an offer.
@@ -197,7 +204,7 @@ pub fn settle(case: Case) -> Settlement {
 
   proof refusals.order_is_ignored(bookings, ahead, case.today)
   prove every booking in bookings { has_true_standing(booking, case, decisions) }
-  Settlement { decisions }
+  Settlement { decisions, signed_clashes: signed.find_clashes(case.licensed) }
 }
 
 fn Case.check_against_atlas(self) {
@@ -216,8 +223,8 @@ fn Case.bookings(self, chosen: [Size]) -> List<Booking> {
   require every at in chosen { at < @requests.size }
   claim result.map(booking => booking.production) == @licensed + chosen.map(at => @requests[at])
 
-  signed = @licensed.map(production => Booking { production, standing: :licensed })
-  signed + chosen.map(at => {
+  licenses = @licensed.map(production => Booking { production, standing: :licensed })
+  licenses + chosen.map(at => {
     production = @requests[at]
     is_free = @rights_blocking(production).is_empty()
     Booking { production, standing: if is_free { :offered } else { :held } }

@@ -202,9 +202,9 @@ test "an area is refused if distances that were added later show that one was fo
 
   case = neighbors(world, area, "Milwaukee")
   alone = Case { ..case, requests: [case.requests[1]] }
-  signed = Case { ..alone, licensed: [case.requests[0]] }
+  licensed = Case { ..alone, licensed: [case.requests[0]] }
   held = Case { ..alone, rights: [Right { holder: Theater("Holder"), territory: area }] }
-  expect settle(each(case, signed, held)) fails :missing_distance("Chicago", "Milwaukee")
+  expect settle(each(case, licensed, held)) fails :missing_distance("Chicago", "Milwaukee")
 }
 
 fn with_right_in(territory: Territory) -> Case {
