@@ -5,6 +5,7 @@ Settles theaters' competing requests to stage a new play. Give it the proposed r
 - **the licenses to offer,** from the compatible set with the largest total guarantee, ranked by guarantee
 - **the holders to ask first,** and the requests that are pending until they answer
 - **the nearest workable dates** for those turned down, with what's in their way, and the lesser billing that's left if their premiere is gone
+- **the signed licenses that clash** with each other, if any do, as a warning that changes no answer and no exit code
 
 It's a Stet library, with a small command that drives it.
 
@@ -15,7 +16,7 @@ It's a Stet library, with a small command that drives it.
 
 That prints [examples/nine-theaters.txt](examples/nine-theaters.txt). Without `--today` it uses the local date, and `-` reads standard input. It exits with 1 for a mistake in the case, 2 for a wrong option or an unreadable file, and 3 if output was lost.
 
-Nothing is saved. When an offer is signed, move it from `requests` to `licensed`. When a holder says no, mark the right `"declined": true`. When a holder takes it up, add that production to `licensed` and remove the right. Then run it again.
+Nothing is saved. When an offer is signed, move it from `requests` to `licensed`. When a holder says no, mark the right `"declined": true`. When a holder takes it up, add that production to `licensed` and remove the right. Then run it again. If that production breaks a promise that you've already signed, the report begins with "Signed licenses that clash".
 
 Each suggestion works beside what's licensed, offered and held, but two suggestions may clash with each other. Enter the new dates as a request before you promise them.
 
@@ -44,7 +45,7 @@ A right's territory is `"world"`, `{"country": "US"}`, `{"region": ["US", "Midwe
 
 In your own project, run `stet add DIR plays/stagings`, where DIR is this folder, and write `import plays/stagings`. [stagings.stet](stagings.stet) lists all that you can use.
 
-Build places with an `Atlas`, put it in a `Case` with the `Production`s and `Right`s, and call `stagings.settle`. It reads no files and no clock. [examples/two_theaters.stet](examples/two_theaters.stet) is a whole program that does so. `parse_case` reads a `Case` from JSON, and `report_text` words the answer.
+Build places with an `Atlas`, put it in a `Case` with the `Production`s and `Right`s, and call `stagings.settle`. It reads no files and no clock. [examples/two_theaters.stet](examples/two_theaters.stet) is a whole program that does so. `parse_case` reads a `Case` from JSON, and `report_text` words the answer. A `Settlement` has a `Decision` for each request, and a `SignedClash` for each signed license that clashes with one listed before it.
 
 `settle` fails with an `AtlasError` if the case doesn't agree with its atlas: a place comes from another atlas, a country or a region has no place in it, or an area from `Atlas.around` has been outdated by a place or a distance that was added later. To mend the last, take the area again. `Atlas.around` fails if its radius needs a distance that's missing, and so does `settle` if the radius has come to need one since. `Atlas.add_distance` also fails for a place from another atlas.
 
@@ -62,6 +63,7 @@ These are proved of the library's answer. src/promises.stet defines the terms, a
 - No compatible set of requests guarantees more than those that are offered or held, or as much with more requests. Offers are ranked by guarantee, and the total is theirs alone.
 - The nearest dates work, and no smaller move of the whole request does. If it finds none, no move would work.
 - A suggestion with a lesser billing works, changes only the request's dates and billings, and raises no billing. It's on the nearest dates that any lesser billing allows, and it's made exactly when those are nearer than any on the requested terms.
+- Each signed license that clashes with one listed before it is returned once, in listed order, with every clash that it has with those earlier ones and none that isn't real.
 - A territory's country or region covers its places however either name is capitalized. A radius covers exactly the places that the case's atlas lists as within it, and a radius is refused exactly when it needs a missing distance: one that `unlisted_farther_than` doesn't vouch for, or that two listed distances put within it.
 - No offered or held run falls inside the exclusive radius and dates of another theater that's licensed, offered or held, where the listed distance shows it to be inside, or where there's none and two listed distances do.
 - `settle` fails exactly when the case doesn't agree with its atlas.
@@ -76,9 +78,10 @@ src/atlas.stet proves that an atlas has one spelling for each name, and only hol
 
 - the remaining ties: between sets of the same total and size, equal offers, and equally near dates
 - that a refusal lists every clash with a rival, and not just one
+- which place is named when several distances are missing
 - that each stop of a lesser billing gets the best one that's left
 - reading the file, finding the local date, wording the report and the exit codes
 
 src/model.tests also compares whole settlements with a model that tries every set of requests and every day.
 
-The search is exact and has no limit, so it can take exponential time. Nine theaters are settled at once. In generated cases, 150 single runs or 80 tours took under a second, but 100 four-stop tours in one season took 30 seconds and over 600 MB.
+The search is exact and has no limit, so it can take exponential time. Nine theaters are settled at once. In generated cases, 150 single runs or 80 tours took under a second, but 100 four-stop tours in one season took 30 seconds and over 600 MB. Signed licenses are compared pair by pair, so 2,000 took under 0.1 seconds and 20,000 about 4.

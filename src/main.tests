@@ -192,3 +192,48 @@ test "a right's radius needs a forgotten distance too" with scenarios {
     }
   })
 }
+
+// Hudson has taken up its right, with a run that opens before Elm City's signed world premiere.
+const taken_up = `
+  "licensed": [
+    {"theater": "Elm City Stage", "runs": [
+      {"place": "New Haven", "opens": "2027-10-01", "closes": "2027-10-31", "premiere": "world"}
+    ]},
+    {"theater": "Hudson Workshop", "runs": [
+      {"place": "New York", "opens": "2027-09-03", "closes": "2027-09-26"}
+    ]}
+  ],
+  "requests": [
+    {"theater": "Cream City Players", "guarantee": 4000, "runs": [
+      {"place": "Milwaukee", "opens": "2027-12-03", "closes": "2027-12-19"}
+    ]}
+  ]
+  `
+
+test "signed licenses that clash are only a warning, even after they've closed" with scenarios {
+  today = each("2027-01-08", "2027-11-15")
+  start = """
+    As of {today}
+
+    Signed licenses that clash
+      Hudson Workshop
+        Its run in New York would destroy the world premiere in New Haven by Elm City Stage (already licensed).
+
+    Licenses to offer, guaranteeing 4,000.00 in all
+      1. Cream City Players
+    """
+
+  with_tool(() => {
+    ended = settle_on(today, on_example_map(taken_up))
+    expect ended.stdout.starts_with(start) and ended.exit_code == 0 and ended.stderr == ""
+  })
+}
+
+test "signed licenses that don't clash get no warning, even after they've closed" with scenarios {
+  today = each("2027-01-08", "2027-11-15")
+  fields = taken_up.replace("2027-09-03", "2027-10-02").replace("2027-09-26", "2027-10-25")
+  with_tool(() => {
+    expect settle_on(today, on_example_map(fields)).stdout
+      .starts_with("As of {today}\n\nLicenses to offer, guaranteeing 4,000.00 in all\n")
+  })
+}

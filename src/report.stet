@@ -4,8 +4,9 @@ import ./alternatives { Alternative }
 import ./atlas { Territory }
 import ./clashes { Clash }
 import ./productions { Day, Money, Production, Run, Theater }
-import ./refusals { Refusal }
+import ./refusals { Obstacle, Refusal }
 import ./settlement { Inquiry, Settlement }
+import ./signed { SignedClash }
 
 pub fn text(settled: Settlement, today: Day) -> Text {
   var offers = "", pending = "", turned_down = ""
@@ -24,6 +25,7 @@ pub fn text(settled: Settlement, today: Day) -> Text {
   }
 
   "As of {date(today)}\n"
+    + warning(settled.signed_clashes)
     + section("Licenses to offer, guaranteeing {amount(settled.total_guarantee())} in all", offers)
     + section("Holders to ask first", settled.holders_to_ask().map(inquiry_line).join(""))
     + section("Pending", pending)
@@ -32,6 +34,12 @@ pub fn text(settled: Settlement, today: Day) -> Text {
 
 fn section(title: Str, body: Str) -> Text {
   if body.is_empty() { "\n{title}\n  None\n" } else { "\n{title}\n{body}" }
+}
+
+fn warning(found: [SignedClash]) -> Text {
+  if found.is_empty() { return "" }
+  entries = found.map(entry => "  {entry.license.theater.name}\n{obstacle_lines(entry.obstacles)}")
+  section("Signed licenses that clash", entries.join(""))
 }
 
 fn date(day: Day) -> time.Date { time.Date.from_day_number(day) }
@@ -97,7 +105,22 @@ fn refusal_lines(refusal: Refusal) -> Text {
   var lines = ""
   if refusal.opens_in_the_past { lines.add("    Its opening day has passed.\n") }
 
-  for obstacle in refusal.obstacles {
+  lines.add(obstacle_lines(refusal.obstacles))
+  lines.add(match refusal.nearest {
+    some(nearest) => alternative_lines("Nearest workable dates", nearest)
+    none => "    No dates would work on these terms.\n"
+  })
+
+  if refusal.with_lesser_billing is some(rebilled) {
+    lines.add(alternative_lines("With a lesser billing", rebilled))
+  }
+
+  lines
+}
+
+fn obstacle_lines(obstacles: [Obstacle]) -> Text {
+  var lines = ""
+  for obstacle in obstacles {
     standing = match obstacle.rival.standing {
       :licensed => "already licensed"
       :offered => "offered"
@@ -106,15 +129,6 @@ fn refusal_lines(refusal: Refusal) -> Text {
 
     rival = "{obstacle.rival.production.theater.name} ({standing})"
     for clash in obstacle.clashes { lines.add("    {clash_text(clash, rival)}.\n") }
-  }
-
-  lines.add(match refusal.nearest {
-    some(nearest) => alternative_lines("Nearest workable dates", nearest)
-    none => "    No dates would work on these terms.\n"
-  })
-
-  if refusal.with_lesser_billing is some(rebilled) {
-    lines.add(alternative_lines("With a lesser billing", rebilled))
   }
 
   lines

@@ -77,6 +77,27 @@ test "a report names a signed license, and the billing that's left on the same d
     """
 }
 
+test "each signed license that clashes is named in its turn, above every one of its clashes" {
+  licensed: List<Production> = [
+    staged_by("Lake", [exclusive(run_in(:chicago, 10, 20, :regional), 10)]),
+    staged_by("Harbor", [run_in(:boston, 1, 5)]),
+    staged_by("Shore", [run_in(:evanston, 10, 12)]),
+    staged_by("Harbor", [run_in(:boston, 5, 6), run_in(:chicago, 20, 25)]),
+  ]
+  report = report_from("As of", Case { atlas: cities, today: 15, requests: [], licensed })
+  expect report.cut_text("\n\nLicenses to offer").0 == """
+    As of 1970-01-16
+
+    Signed licenses that clash
+      Shore
+        Its run in evanston would destroy the regional premiere in chicago by Lake (already licensed).
+        Its run in evanston would break the exclusivity of the regional premiere in chicago by Lake (already licensed).
+      Harbor
+        Its run in chicago would break the exclusivity of the regional premiere in chicago by Lake (already licensed).
+        Its run in boston overlaps the run in boston by Harbor (already licensed).
+    """
+}
+
 test "a holder with two rights is named once, and each right by its territory" {
   case = Case {
     atlas: cities,

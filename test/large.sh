@@ -31,6 +31,11 @@ tours 9 50 | "$PROGRAM" - --today 2030-01-01 > report
 grep -qxF 'Licenses to offer, guaranteeing 5.00 in all' report
 [ "$(grep -c 'Nearest workable dates' report)" = 4 ]
 
+# The same tours, all signed: each but the first clashes with the one before it.
+tours 5000 1 | sed 's/"requests": \[/"requests": [], "licensed": [/' > case.json
+(ulimit -t 20 && "$PROGRAM" case.json --today 2030-01-01 > report)
+[ "$(grep -c '(already licensed)' report)" = 4999 ]
+
 # Prints a case with $1 regions of $2 towns, a mile apart along one road. Each town has distances to
 # the $3 before it. The first town asks for $3 exclusive miles, and the town at their edge for a run.
 gazetteer() {
