@@ -33,7 +33,7 @@ Each suggestion works beside what's licensed, offered and held, but two suggesti
 | `licensed`? | Signed productions, including past ones, in the same form. They need no `guarantee`. |
 | `rights`? | Each has a `holder`, a `territory`, `expires`? (its last day) and `declined`?. |
 
-A case is refused if a place has no listed distance from a radius's center, but two listed distances through a third place add up to that radius or less. **That's the only forgotten distance that's caught.** Any other pair that's left out counts as far, even if three or more distances in a row show that it's near. A listed distance is always taken as given, even if two others add up to less.
+A case is refused if a place has no listed distance from a radius's center, but two listed distances through a third place add up to that radius or less. For a radius up to `unlisted_farther_than`, **that's the only forgotten distance that's caught.** Any other pair that's left out counts as far, even if three or more distances in a row show that it's near. A listed distance is always taken as given, even if two others add up to less.
 
 A theater is known only by its name, so give namesakes different ones, such as "Civic Theatre, Akron".
 
