@@ -9,10 +9,13 @@ None.
 3. A request blocked by a right of first refusal stays pending until that right is declined or expires, and we're told whom to ask. No holder is asked about a request that its right doesn't block.
 4. Every request gets one answer, and nobody is turned down without a real obstacle, even if they guarantee nothing.
 5. No other set of compatible requests would guarantee us more.
-6. The dates suggested to a theater really work, and no nearer ones do.
+6. The dates suggested to a theater really work, and no nearer ones that it can take do.
 7. Every clash between two signed licenses is reported, and none that isn't real.
 8. Nobody is offered a run or an exclusivity in another theater's territory while that theater's right of first refusal is in force.
 9. No offered run falls inside another theater's exclusive radius and dates, where one listed distance or two show it to be inside. Two only count where the direct one isn't listed, since a listed distance is always taken as given.
+10. Every offer, held request and counteroffer could be signed together, without breaking anyone's exclusivity or premiere.
+11. No theater is suggested or counteroffered dates or a billing that it has ruled out.
+12. Each theater gets the best counteroffer that's left in its turn, and none is to be sent while a right blocks it.
 
 ## Other rules
 - The best set is the one with the largest total guarantee. A premiere has no value beyond its guarantee.
@@ -38,3 +41,10 @@ None.
 - A theater's requests are separate productions, not alternatives. Its exclusivity doesn't bind it, but it can't be licensed twice for one place and day, and its own earlier run destroys its premiere.
 - A case is refused if a tour's stop opens on or before that tour's own premiere, within the premiere's territory.
 - Names match whatever their case and outer spaces, in the file and through the library. No two places may share a name, even in different countries.
+- `free`, `same_weekday` and `same_billing` limit suggestions and counteroffers. They never change which requests are offered, pending or turned down, and on a signed license they're checked but have no effect.
+- Every day of a moved run must be in one of its free periods, or be a day that this run asked for. Its exclusive days needn't be. Periods may come in any order, touch or overlap, but one that ends before it starts is refused.
+- A run with no `free` is always free. With an empty list it can't move, but may still get a lesser billing on its own dates.
+- Each request that's neither offered nor held gets one turn at a counteroffer, largest guarantee first, and in listed order between equals. No earlier counteroffer is moved to make room.
+- A counteroffer keeps the requested billing if any dates that the theater can take allow that, however far off. Otherwise it takes the nearest dates that a lesser billing allows, with the best billing that's left for each stop. The guarantee and the exclusivity never change.
+- A blocked request's counteroffer keeps its dates against later ones, but waits for the same holders, and isn't in the total.
+- A request makes way for each earlier counteroffer that clashes with the one that it would get if its turn were first, even one to its own theater. If it would get none even then, it makes way for nobody.
