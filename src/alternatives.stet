@@ -66,7 +66,8 @@ pub fn nearest_dates(request: Production, booked: [Production], today: Day) -> A
   }
 
   shifts = shifts_to_try(request, booked, today)
-  nearest_first = Set.of(shifts).keys().sorted_by(shift => (shift.abs(), -shift))
+  moves = shifts.map(shift => if request.same_weekday { out_to_whole_weeks(shift) } else { shift })
+  nearest_first = Set.of(moves).keys().sorted_by(shift => (shift.abs(), -shift))
   prove every other: Int {
     if works_at(other, request, booked, today) {
       any edge in nearest_first {
@@ -86,8 +87,8 @@ pub fn nearest_dates(request: Production, booked: [Production], today: Day) -> A
   Alternative { shift, production }
 }
 
-// Returns the nearest dates for a theater that will accept a lesser premiere, or none. On those
-// dates each run gets the best billing that's left, up to the one that it asked for.
+// Returns the nearest dates with any billing that the theater can take. On those dates each run
+// gets the best billing that's left, up to the one that it asked for.
 pub fn nearest_with_any_billing(
   request: Production,
   booked: [Production],
@@ -95,6 +96,8 @@ pub fn nearest_with_any_billing(
 ) -> Alternative? {
   claim if result is some(found) { is_workable_if_rebilled(found, request, booked, today) }
   claim has_no_nearer_rebilling(result, request, booked, today)
+
+  if request.same_billing { return nearest_dates(request, booked, today) }
 
   unbilled = Production { ..request, runs: request.runs.map(run => Run { ..run, premiere: none }) }
   prove every other: Alternative {
@@ -164,6 +167,11 @@ fn shifts_just_clear_of(ours: Run, theirs: Run) -> [Int; 8] {
     just_after + days_after(theirs),
     just_after + days_before(ours),
   ]
+}
+
+// Rounds away from 0, so that a shift that has just cleared something stays clear of it.
+fn out_to_whole_weeks(shift: Int) -> Int {
+  7 * if shift > 0 { shift.ceil_div(7) } else { shift.floor_div(7) }
 }
 
 fn days_before(run: Run) -> Days { run.exclusivity?.days_before else 0 }

@@ -68,3 +68,25 @@ test "a tour keeps the premieres that it hasn't lost, and gains none" {
   found = nearest_with_any_billing(request, [staged_by("Rival", [run_in(:evanston, 1, 2)])], 0)
   expect found?.production == staged_by("Tour", [run_in(:chicago, 50, 60), abroad])
 }
+
+test "a request that keeps its weekday moves by the fewest whole weeks, and later in a tie" {
+  request = Production { ..staged_by("Ours", [run_in(:chicago, 100, 100)]), same_weekday: true }
+  for (first, last, today, expected) in [
+    (100, 106, 0, 7),
+    (94, 107, 0, -7),
+    (93, 107, 0, 14),
+    (100, 107, 94, 14),
+    (0, 0, 108, 14),
+  ] {
+    rival = staged_by("Rival", [exclusive(run_in(:chicago, first, last), 0)])
+    expect nearest_dates(request, [rival], today)?.shift == expected
+  }
+}
+
+test "a request that keeps its billing gets dates with its premiere, or none" {
+  ours = staged_by("Ours", [run_in(:chicago, 50, 60, :world)])
+  request = Production { ..ours, same_billing: true }
+  rival = staged_by("Rival", [run_in(:boston, 20, 30)])
+  expect nearest_with_any_billing(request, [rival], 19)?.shift == -31
+  expect nearest_with_any_billing(request, [rival], 20) is none
+}

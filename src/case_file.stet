@@ -26,8 +26,22 @@ data CaseEntry {
   requests: List<RequestEntry>,
 }
 
-data LicenseEntry { theater: Name, guarantee: Guarantee = 0, runs: List<RunEntry> }
-data RequestEntry { theater: Name, guarantee: Guarantee, runs: List<RunEntry> }
+data RequestEntry {
+  theater: Name,
+  guarantee: Guarantee,
+  runs: List<RunEntry>,
+  same_weekday: Bool = false,
+  same_billing: Bool = false,
+}
+
+// A signed license is written as its request was, but needs no guarantee.
+data LicenseEntry {
+  theater: Name,
+  guarantee: Guarantee = 0,
+  runs: List<RunEntry>,
+  same_weekday: Bool = false,
+  same_billing: Bool = false,
+}
 
 data RunEntry {
   place: Name,
@@ -54,12 +68,8 @@ pub fn parse(source: [u8], today: Day) -> Case fails Invalid {
   // An unknown field is refused, since a misspelled one would silently drop a promise.
   entry = json.decode_strict<CaseEntry>(source) catch e { fail Invalid { message: "{e}" } }
   world = entry.atlas()
-  licensed = entry.licensed.map(
-    license => production(world, license.theater, license.guarantee, license.runs)
-  )
-  requests = entry.requests.map(
-    request => production(world, request.theater, request.guarantee, request.runs)
-  )
+  licensed = entry.licensed.map(license => license.resolve(world))
+  requests = entry.requests.map(request => request.resolve(world))
   if not settlement.has_countable_guarantees(requests) {
     fail invalid("requests", "the guarantees are too large to add up")
   }
@@ -89,7 +99,13 @@ fn CaseEntry.atlas(self) -> Atlas {
   world
 }
 
-fn production(world: Atlas, theater: Str, guarantee: Guarantee, entries: [RunEntry]) -> Production {
+fn LicenseEntry.resolve(self, world: Atlas) -> Production {
+  LicenseEntry { theater, guarantee, runs, same_weekday, same_billing } = self
+  RequestEntry { theater, guarantee, runs, same_weekday, same_billing }.resolve(world)
+}
+
+fn RequestEntry.resolve(self, world: Atlas) -> Production {
+  RequestEntry { theater, guarantee, runs: entries, same_weekday, same_billing } = self
   if entries.is_empty() { fail invalid(theater, "a production needs at least one run") }
   if entries.first_where(run => run.closes < run.opens) is some(backward) {
     fail invalid(theater, "the run in {backward.place} closes before it opens")
@@ -100,7 +116,7 @@ fn production(world: Atlas, theater: Str, guarantee: Guarantee, entries: [RunEnt
     fail invalid(theater, "a premiere must open before the tour's other stops in its territory")
   }
 
-  Production { theater: Theater(theater), runs, guarantee }
+  Production { theater: Theater(theater), runs, guarantee, same_weekday, same_billing }
 }
 
 fn RunEntry.resolve(self, world: Atlas) -> Run {

@@ -116,3 +116,12 @@ test "a damaged file is refused or settled, and never panics" (position: u16, by
   case = parse(source, 0) catch _ { return }
   expect settlement.settle(case).decisions.size == case.requests.size
 }
+
+test "a request or a signed license can keep its weekday or its billing" {
+  weekday = each(false, true)
+  billing = each(false, true)
+  case = edited(`"runs"`, "\"same_weekday\": {weekday}, \"same_billing\": {billing}, \"runs\"")
+  for production in case.requests + case.licensed {
+    expect production.same_weekday == weekday and production.same_billing == billing
+  }
+}

@@ -87,9 +87,12 @@ fn going_ahead(case: Case, lineup: [Size]) -> List<Production> {
   case.licensed + lineup.map(at => case.requests[at])
 }
 
+fn can_take(request: Production, shift: Int) -> Bool { not request.same_weekday or shift % 7 == 0 }
+
 fn nearest(request: Production, others: [Production], today: Int) -> Alternative? {
   for distance in 0..horizon {
     for shift in [distance, -distance] {
+      if not can_take(request, shift) { continue }
       runs =
         request.runs.map(run => Run { ..run, opens: run.opens + shift, closes: run.closes + shift })
       production = Production { ..request, runs }
@@ -118,6 +121,13 @@ fn with_best_billings(
   Production { ..request, runs }
 }
 
+fn nearest_rebilled(request: Production, others: [Production], today: Int) -> Alternative? {
+  if request.same_billing { return none }
+  unbilled = Production { ..request, runs: request.runs.map(run => Run { ..run, premiere: none }) }
+  found = try nearest(unbilled, others, today)
+  Alternative { ..found, production: with_best_billings(found.production, request, others) }
+}
+
 fn expect_refusal(refusal: Refusal, request: Production, others: [Production], today: Int) {
   rivals = others.filter(other => harms(request, other) or harms(other, request))
   expect refusal.obstacles.map(obstacle => obstacle.rival.production) == rivals
@@ -126,13 +136,12 @@ fn expect_refusal(refusal: Refusal, request: Production, others: [Production], t
   expect refusal.opens_in_the_past or not rivals.is_empty()
   expect refusal.nearest == nearest(request, others, today)
 
-  unbilled = Production { ..request, runs: request.runs.map(run => Run { ..run, premiere: none }) }
-  fallback = nearest(unbilled, others, today) else panic("it can always follow all the others")
-  is_nearer = fallback.shift.abs() < (refusal.nearest?.shift else horizon).abs()
+  fallback = nearest_rebilled(request, others, today)
+  is_nearer =
+    fallback is some(found) and found.shift.abs() < (refusal.nearest?.shift else horizon).abs()
   expect (refusal.with_lesser_billing is not none) == is_nearer
   if refusal.with_lesser_billing is some(rebilled) {
-    expect rebilled.shift == fallback.shift and works(rebilled.production, others, today)
-    expect rebilled.production == with_best_billings(fallback.production, request, others)
+    expect rebilled == fallback and works(rebilled.production, others, today)
   }
 }
 
@@ -224,15 +233,32 @@ fn random_right(edit rng: random.Rng) -> Right {
   }
 }
 
-test "a settlement matches the model" (seed: u32) {
-  var rng = random.new(seed)
-  expect_as_modeled(Case {
+fn random_case(edit rng: random.Rng) -> Case {
+  Case {
     atlas: cities,
     today: rng.below(6),
     requests: List.filled_by(rng.below(10), _ => random_production(edit rng)),
     licensed: List.filled_by(rng.below(3), _ => random_production(edit rng)),
     rights: List.filled_by(rng.below(4), _ => random_right(edit rng)),
-  })
+  }
+}
+
+fn with_random_limits(production: Production, edit rng: random.Rng) -> Production {
+  Production { ..production, same_weekday: rng.chance(0.4), same_billing: rng.chance(0.3) }
+}
+
+test "a settlement matches the model" (seed: u32) {
+  var rng = random.new(seed)
+  expect_as_modeled(random_case(edit rng))
+}
+
+// The model's choice of offers reads none of the limits.
+test "a settlement matches the model when theaters limit what they can take" (seed: u32) {
+  var rng = random.new(seed)
+  case = random_case(edit rng)
+  requests = case.requests.map(request => with_random_limits(request, edit rng))
+  licensed = case.licensed.map(license => with_random_limits(license, edit rng))
+  expect_as_modeled(Case { ..case, requests, licensed })
 }
 
 test "many signed licenses, past or future, clash as the model says" (seed: u32) {

@@ -44,8 +44,13 @@ pub data Run {
 } where opens <= closes
 
 // A tour has a run for each stop, and is licensed whole or not at all.
-pub data Production { theater: Theater, runs: List<Run>, guarantee: Guarantee = 0 }
-  where runs.size > 0, keeps_own_premieres(runs)
+pub data Production {
+  theater: Theater,
+  runs: List<Run>,
+  guarantee: Guarantee = 0,
+  same_weekday: Bool = false,  // It can only move by whole weeks.
+  same_billing: Bool = false,  // It can't take a lesser billing.
+} where runs.size > 0, keeps_own_premieres(runs)
 
 // Whether the other run plays on a day and in a place that this run reserves.
 pub fn Run.excludes(self, other: Run) -> Bool {
