@@ -30,6 +30,7 @@ pub type Days = productions.Days
 pub type Exclusivity = productions.Exclusivity
 pub type Guarantee = productions.Guarantee
 pub type Money = productions.Money
+pub type Period = productions.Period
 pub type Premiere = productions.Premiere
 pub type Production = productions.Production
 pub type Right = rights.Right

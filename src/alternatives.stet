@@ -1,6 +1,7 @@
 // Finds the nearest dates on which a request would fit beside what's already booked.
 part proofs/alternatives
 
+import ./availability { Calendar }
 import ./clashes { fits }
 import ./productions { Day, Days, Premiere, Production, Run }
 import ./promises { can_join, is_moved, is_rebilled, is_rebilled_run, lies_in }
@@ -65,7 +66,11 @@ pub fn nearest_dates(request: Production, booked: [Production], today: Day) -> A
     }
   }
 
-  shifts = shifts_to_try(request, booked, today)
+  // If a request has to move at all, the nearest dates put one of its runs as close as it can get
+  // to today, a booked run or a busy day. So only those shifts need trying, however far off.
+  calendars = request.runs.map(run => Calendar(run))
+  shifts =
+    shifts_beside_bookings(request, booked, today) + shifts_beside_busy_days(request, calendars)
   moves = shifts.map(shift => if request.same_weekday { out_to_whole_weeks(shift) } else { shift })
   nearest_first = Set.of(moves).keys().sorted_by(shift => (shift.abs(), -shift))
   prove every other: Int {
@@ -82,7 +87,10 @@ pub fn nearest_dates(request: Production, booked: [Production], today: Day) -> A
     if is_workable(other, request, booked, today) { works_at(other.shift, request, booked, today) }
   }
 
-  shift = try nearest_first.first_where(shift => fits_when_moved(request, shift, booked, today))
+  shift = try nearest_first.first_where(
+    shift => is_free_when_moved(request, shift, calendars)
+      and fits_when_moved(request, shift, booked, today)
+  )
   production = request.moved(shift)
   Alternative { shift, production }
 }
@@ -129,6 +137,12 @@ fn billed(production: Production, stop: Size, premiere: Premiere) -> Production 
   Production { ..production, runs }
 }
 
+fn is_free_when_moved(request: Production, shift: Int, calendars: [Calendar]) -> Bool {
+  every stop in 0..request.runs.size {
+    calendars[stop].is_free(request.runs[stop].opens + shift, request.runs[stop].closes + shift)
+  }
+}
+
 fn fits_when_moved(request: Production, shift: Int, booked: [Production], today: Day) -> Bool {
   claim result == works_at(shift, request, booked, today)
 
@@ -137,9 +151,8 @@ fn fits_when_moved(request: Production, shift: Int, booked: [Production], today:
   fits(moved, booked, today)
 }
 
-// If a request has to move at all, the nearest dates put one of its runs right against today or
-// against a booked run. So only those shifts need trying, however far apart the dates are.
-fn shifts_to_try(request: Production, booked: [Production], today: Day) -> List<Int> {
+// The shifts that leave the request where it is, or put a run against today or a booked run.
+fn shifts_beside_bookings(request: Production, booked: [Production], today: Day) -> List<Int> {
   claim has_every_edge(result, request, booked, today)
 
   var shifts: List<Int> = [0]
@@ -147,6 +160,17 @@ fn shifts_to_try(request: Production, booked: [Production], today: Day) -> List<
     shifts.push(today - ours.opens)
     for rival in booked {
       for theirs in rival.runs { shifts.extend(shifts_just_clear_of(ours, theirs)) }
+    }
+  }
+
+  shifts
+}
+
+fn shifts_beside_busy_days(request: Production, calendars: [Calendar]) -> List<Int> {
+  var shifts = List<Int>()
+  for stop, run in request.runs {
+    for busy in calendars[stop].busy {
+      shifts.extend([busy.first - run.closes - 1, busy.last - run.opens + 1])
     }
   }
 

@@ -1,4 +1,4 @@
-import ./fixtures { exclusive, run_in, staged_by }
+import ./fixtures { exclusive, free_during, run_in, staged_by }
 
 fn shift_for(runs: [Run], rival_runs: [Run], today: Day = 0) -> Int? {
   booked = rival_runs.map(run => staged_by("Rival", [run]))
@@ -89,4 +89,28 @@ test "a request that keeps its billing gets dates with its premiere, or none" {
   rival = staged_by("Rival", [run_in(:boston, 20, 30)])
   expect nearest_with_any_billing(request, [rival], 19)?.shift == -31
   expect nearest_with_any_billing(request, [rival], 20) is none
+}
+
+test "a run only moves to free days, though its exclusivity may reach beyond them" {
+  owner = exclusive(run_in(:chicago, 100, 120), 0)
+  ours = exclusive(run_in(:chicago, 100, 109), 0, days_before: 5, days_after: 5)
+  expect shift_for([free_during(ours, [(500, 509), (10, 19)])], [owner]) == -90
+  expect shift_for([free_during(ours, [(500, 509), (10, 18)])], [owner]) == 400
+  expect shift_for([free_during(ours, [(2_000_000, 2_932_896)])], [owner]) == 1_999_900
+  expect shift_for([free_during(ours, [])], [owner]) is none
+}
+
+test "each stop of a tour has to be free, and can't use another stop's days" {
+  owner = exclusive(run_in(:chicago, 10, 10), 0)
+  first = run_in(:chicago, 10, 14)
+  second = run_in(:chicago, 15, 19)
+  expect shift_for([free_during(first, []), second], [owner]) is none
+  expect shift_for([free_during(first, [(15, 60)]), free_during(second, [(50, 99)])], [owner]) == 35
+}
+
+test "a run that can't move may still take a lesser billing" {
+  request = staged_by("Ours", [free_during(run_in(:chicago, 50, 60, :world), [])])
+  found = nearest_with_any_billing(request, [staged_by("Rival", [run_in(:boston, 20, 30)])], 0)
+  expect found?.production
+    == staged_by("Ours", [free_during(run_in(:chicago, 50, 60, :regional), [])])
 }

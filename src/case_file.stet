@@ -3,7 +3,9 @@ import json { Json }
 import time
 import unicode
 import ./atlas { Atlas, AtlasError, Distance, Territory }
-import ./productions { Day, Days, Exclusivity, Guarantee, Premiere, Production, Run, Theater }
+import ./productions {
+  Day, Days, Exclusivity, Guarantee, Period, Premiere, Production, Run, Theater,
+}
 import ./rights { Right }
 import ./settlement { Case }
 
@@ -49,6 +51,7 @@ data RunEntry {
   closes: time.Date,
   premiere: Premiere?,
   exclusive: ExclusiveEntry?,
+  free: List<(time.Date, time.Date)>?,
 }
 
 data ExclusiveEntry { radius: Distance, days_before: Days = 0, days_after: Days = 0 }
@@ -111,12 +114,20 @@ fn RequestEntry.resolve(self, world: Atlas) -> Production {
     fail invalid(theater, "the run in {backward.place} closes before it opens")
   }
 
+  if entries.first_where(run => run.has_backward_period()) is some(backward) {
+    fail invalid(theater, "a free period in {backward.place} ends before it starts")
+  }
+
   runs = entries.map(run => run.resolve(world)) catch e { fail invalid(theater, e.message()) }
   if not productions.keeps_own_premieres(runs) {
     fail invalid(theater, "a premiere must open before the tour's other stops in its territory")
   }
 
   Production { theater: Theater(theater), runs, guarantee, same_weekday, same_billing }
+}
+
+fn RunEntry.has_backward_period(self) -> Bool {
+  @free is some(periods) and periods.any(((first, last)) => last < first)
 }
 
 fn RunEntry.resolve(self, world: Atlas) -> Run {
@@ -130,6 +141,10 @@ fn RunEntry.resolve(self, world: Atlas) -> Run {
       days_before: terms.days_before,
       days_after: terms.days_after,
     }),
+    free: @free.map(periods => periods.map(((first, last)) => Period {
+      first: first.day_number(),
+      last: last.day_number(),
+    })),
   }
 }
 

@@ -125,3 +125,20 @@ test "a request or a signed license can keep its weekday or its billing" {
     expect production.same_weekday == weekday and production.same_billing == billing
   }
 }
+
+test "free periods reach the case as they're listed, and an empty list isn't a missing one" {
+  periods = `"free": [["1970-02-01", "1970-02-01"], ["1970-01-01", "9999-12-31"]], "premiere"`
+  expect edited(`"premiere"`, periods).requests[0].runs[0].free is some(free)
+    and free == [Period { first: 31, last: 31 }, Period { first: 0, last: 2_932_896 }]
+
+  runs = edited(`"premiere"`, `"free": [], "premiere"`).requests[0].runs
+  expect runs[0].free is some([]) and runs[1].free is none
+}
+
+test "a free period that ends before it starts is refused, even in a signed license" {
+  free = `, "free": [["1970-01-01", "1970-01-01"], ["1970-02-02", "1970-02-01"]]`
+  expect problem(`"1970-01-03"`, `"1970-01-03"` + free)
+    == "Lake: a free period in Boston ends before it starts"
+  expect problem(`"1969-12-31"`, `"1969-12-31"` + free)
+    == "Past: a free period in Boston ends before it starts"
+}

@@ -1,6 +1,8 @@
 // A small world that the other tests share.
 import ./atlas { Atlas, Distance, Place }
-import ./productions { Day, Days, Exclusivity, Guarantee, Premiere, Production, Run, Theater }
+import ./productions {
+  Day, Days, Exclusivity, Guarantee, Period, Premiere, Production, Run, Theater,
+}
 
 // Both countries have a Midwest, to catch a region that's compared without its country.
 pub table City | region: Str | country: Str | milepost: Int {
@@ -36,6 +38,10 @@ pub fn run_in(city: City, opens: Day, closes: Day, premiere: Premiere? = none) -
 pub fn exclusive(run: Run, radius: Distance, days_before: Days = 0, days_after: Days = 0) -> Run {
   area = cities.around(run.place, radius)
   Run { ..run, exclusivity: Exclusivity { area, days_before, days_after } }
+}
+
+pub fn free_during(run: Run, periods: [(Day, Day)]) -> Run {
+  Run { ..run, free: periods.map(((first, last)) => Period { first, last }) }
 }
 
 pub fn staged_by(theater: Str, runs: [Run], guarantee: Guarantee = 0) -> Production {

@@ -3,8 +3,8 @@
 import random
 import ./alternatives { Alternative }
 import ./atlas { Place, Territory }
-import ./fixtures { City, cities, exclusive, run_in, staged_by }
-import ./productions { Exclusivity, Money, Premiere, Production, Run, Theater }
+import ./fixtures { City, cities, exclusive, free_during, run_in, staged_by }
+import ./productions { Day, Exclusivity, Money, Premiere, Production, Run, Theater }
 import ./refusals { Refusal }
 import ./rights { Right }
 import ./settlement { Case }
@@ -87,7 +87,15 @@ fn going_ahead(case: Case, lineup: [Size]) -> List<Production> {
   case.licensed + lineup.map(at => case.requests[at])
 }
 
-fn can_take(request: Production, shift: Int) -> Bool { not request.same_weekday or shift % 7 == 0 }
+fn is_free(run: Run, day: Int) -> Bool {
+  periods = run.free else return true
+  plays_during(run, day, day) or periods.any(period => period.first <= day <= period.last)
+}
+
+fn can_take(request: Production, shift: Int) -> Bool {
+  if request.same_weekday and shift % 7 != 0 { return false }
+  request.runs.all(run => every day in run.opens..run.closes + 1 { is_free(run, day + shift) })
+}
 
 fn nearest(request: Production, others: [Production], today: Int) -> Alternative? {
   for distance in 0..horizon {
@@ -243,8 +251,18 @@ fn random_case(edit rng: random.Rng) -> Case {
   }
 }
 
+fn random_period(edit rng: random.Rng) -> (Day, Day) {
+  first = rng.below(45)
+  (first, first + rng.below([3, 20][rng.below(2)]))
+}
+
 fn with_random_limits(production: Production, edit rng: random.Rng) -> Production {
-  Production { ..production, same_weekday: rng.chance(0.4), same_billing: rng.chance(0.3) }
+  runs = production.runs.map(run => {
+    if rng.chance(0.5) { return run }
+    free_during(run, List.filled_by(rng.below(7), _ => random_period(edit rng)))
+  })
+
+  Production { ..production, runs, same_weekday: rng.chance(0.4), same_billing: rng.chance(0.3) }
 }
 
 test "a settlement matches the model" (seed: u32) {

@@ -34,6 +34,9 @@ pub fn Premiere.and_lesser(self) -> List<Premiere> {
 // No other theater may play in the area during the run, or for these days on either side of it.
 pub data Exclusivity { area: Territory, days_before: Days = 0, days_after: Days = 0 }
 
+// Includes both its first day and its last.
+pub data Period { first: Day, last: Day } where first <= last
+
 // A stay in one place, which includes both its opening day and its closing day.
 pub data Run {
   place: Place,
@@ -41,6 +44,9 @@ pub data Run {
   closes: Day,
   premiere: Premiere? = none,
   exclusivity: Exclusivity? = none,
+  // It can only move to days in these periods, or among its own. If this is none, every day is
+  // free.
+  free: List<Period>? = none,
 } where opens <= closes
 
 // A tour has a run for each stop, and is licensed whole or not at all.
