@@ -8,6 +8,7 @@ import ./src/alternatives
 import ./src/atlas
 import ./src/case_file
 import ./src/clashes
+import ./src/counteroffers
 import ./src/productions
 import ./src/refusals
 import ./src/report
@@ -41,6 +42,7 @@ pub type Theater = productions.Theater
 pub type Alternative = alternatives.Alternative
 pub type Booking = refusals.Booking
 pub type Clash = clashes.Clash
+pub type Counteroffer = counteroffers.Counteroffer
 pub type Decision = settlement.Decision
 pub type Inquiry = settlement.Inquiry
 pub type Invalid = case_file.Invalid

@@ -3,6 +3,7 @@
 import random
 import ./alternatives { Alternative }
 import ./atlas { Place, Territory }
+import ./counteroffers { Counteroffer }
 import ./fixtures { City, cities, exclusive, free_during, run_in, staged_by }
 import ./productions { Day, Exclusivity, Money, Premiere, Production, Run, Theater }
 import ./refusals { Refusal }
@@ -10,8 +11,9 @@ import ./rights { Right }
 import ./settlement { Case }
 import ./signed { SignedClash }
 
-// Every generated date and exclusion period lies well within this many days of every other.
-const horizon = 70
+// Every generated date and exclusion period lies well within this many days of every other, even
+// after nine counteroffers that each follow the one before.
+const horizon = 70 + 9 * 50
 
 fn milepost(place: Place) -> Int {
   city = City.from_name(place.name) else panic("every place is one of the cities")
@@ -165,19 +167,55 @@ fn expect_signed_clashes(found: [SignedClash], licensed: [Production]) {
   )
 }
 
+fn holders_for(request: Production, case: Case) -> List<Right> {
+  case.rights.filter(right => {
+    not right.is_declined
+      and not (right.expires is some(day) and day < case.today)
+      and right.holder.name != request.theater.name
+      and cities.places.any(place => covers(right.territory, place) and takes_up(request, place))
+  })
+}
+
+fn best_left(request: Production, others: [Production], today: Int) -> Alternative? {
+  nearest(request, others, today) else nearest_rebilled(request, others, today)
+}
+
+fn modeled_counteroffers(case: Case, lineup: [Size]) -> List<Counteroffer> {
+  booked = going_ahead(case, lineup)
+  var waiting = List.filled_by(case.requests.size, at => at).filter(at => not lineup.has(at))
+  var made = List<Counteroffer>()
+  while waiting.map(at => case.requests[at].guarantee).max() is some(largest) {
+    next = waiting.find_where(at => case.requests[at].guarantee == largest) else panic("one has it")
+    request = case.requests[waiting.remove(next)]
+    earlier = made.filter_map(other => other.terms?.production)
+    if_first = best_left(request, booked, case.today)
+    made.push(Counteroffer {
+      request,
+      terms: best_left(request, booked + earlier, case.today),
+      waits_for: holders_for(request, case),
+      makes_way_for: earlier.filter(
+        other => if_first is some(wanted) and not works(wanted.production, [other], case.today)
+      ),
+    })
+  }
+
+  made
+}
+
 fn expect_as_modeled(case: Case) {
   lineup = best_lineup(case)
   settled = settlement.settle(case)
   expect_signed_clashes(settled.signed_clashes, case.licensed)
+  expected = modeled_counteroffers(case, lineup)
+  expect settled.counteroffers == expected
+  expect settled.counteroffer_total()
+    == expected
+      .filter(made => made.terms is not none and made.waits_for.is_empty())
+      .sum(made => made.request.guarantee)
+
   expect settled.decisions.map(decision => decision.request) == case.requests
   for at, request in case.requests {
-    holders = case.rights.filter(right => {
-      not right.is_declined
-        and not (right.expires is some(day) and day < case.today)
-        and right.holder.name != request.theater.name
-        and cities.places.any(place => covers(right.territory, place) and takes_up(request, place))
-    })
-
+    holders = holders_for(request, case)
     asked = settled.holders_to_ask()
       .filter(inquiry => inquiry.waiting.has(request))
       .map(inquiry => inquiry.right)

@@ -1,5 +1,6 @@
 // The library's entry point: `settle` answers every request in a case.
 import ./atlas { Atlas }
+import ./counteroffers { Counteroffer, Turn }
 import ./lineup
 import ./productions { Day, Money, Production, Run }
 import ./promises {
@@ -34,6 +35,7 @@ pub data Decision { request: Production, verdict: Verdict }
 pub data Settlement {
   decisions: List<Decision>,               // One for each request, in the same order.
   signed_clashes: List<SignedClash> = [],  // These are only a warning, and change no decision.
+  counteroffers: List<Counteroffer> = [],  // One for each request without its dates, in turn.
 }
 
 // A holder who has to be asked, and the requests that are waiting for the answer.
@@ -184,7 +186,7 @@ pub fn settle(case: Case) -> Settlement {
   prove decisions.count(decision => has_its_dates(decision)) == granted_count(chosen, case.requests)
 
   // The bookings are what's going ahead, in another order.
-  spec booked = bookings.map(booking => booking.production)
+  booked = bookings.map(booking => booking.production)
   spec ahead = going_ahead(case, decisions)
   prove every at in chosen {
     has_its_dates(decisions[at]) and ahead.has(decisions[at].request)
@@ -204,7 +206,11 @@ pub fn settle(case: Case) -> Settlement {
 
   proof refusals.order_is_ignored(bookings, ahead, case.today)
   prove every booking in bookings { has_true_standing(booking, case, decisions) }
-  Settlement { decisions, signed_clashes: signed.find_clashes(case.licensed) }
+  Settlement {
+    decisions,
+    signed_clashes: signed.find_clashes(case.licensed),
+    counteroffers: counteroffers.take_turns(turns(decisions), booked, case.today),
+  }
 }
 
 fn Case.check_against_atlas(self) {
@@ -251,6 +257,21 @@ fn Case.decide(self, request: Production, is_chosen: Bool, bookings: [Booking]) 
   Decision { request, verdict }
 }
 
+// The largest guarantee goes first, and equals stay in the order that they're listed.
+fn turns(decisions: [Decision]) -> List<Turn> {
+  decisions.filter_map(decision => decision.turn()).sorted_by(turn => -turn.request.guarantee.units)
+}
+
+fn Decision.turn(self) -> Turn? {
+  :turned_down(refusal) | :pending(_, some(refusal)) = @verdict else return none
+  waits_for: List<Right> = if @verdict is :pending(blocking, _) { blocking } else { [] }
+  Turn {
+    request: @request,
+    waits_for,
+    first_choice: refusal.nearest else refusal.with_lesser_billing,
+  }
+}
+
 // The licenses to offer, ranked by their guarantees.
 pub fn Settlement.offers(self) -> List<Production> {
   claim is_permutation(
@@ -269,6 +290,11 @@ pub fn Settlement.total_guarantee(self) -> Money {
     .sum(decision => decision.request.guarantee.units)
 
   @offers().sum(offer => offer.guarantee)
+}
+
+// What's guaranteed by the counteroffers that can be sent now.
+pub fn Settlement.counteroffer_total(self) -> Money {
+  @counteroffers.sum(made => if made.can_be_sent() { made.request.guarantee } else { 0 })
 }
 
 pub fn Decision.waits_for(self, right: Right) -> Bool {
