@@ -42,3 +42,13 @@ Turned down
     Nearest workable dates, 15 days later:
       Boise, 2028-02-05 to 2028-02-07
       Portland, 2028-02-12 to 2028-02-21
+
+Counteroffers, guaranteeing 25,500.00 in all
+  Lakefront Rep, guarantee 18,000.00
+    Chicago, 2028-06-16 to 2028-07-23
+      exclusive in Chicago, Evanston, Milwaukee, from 60 days before to 90 days after
+    Send now: 280 days later, with a lesser billing.
+  Open Road Company, guarantee 7,500.00
+    Boise, 2028-02-05 to 2028-02-07
+    Portland, 2028-02-12 to 2028-02-21
+    Send now: 15 days later.

@@ -108,6 +108,11 @@ test "a holder is asked about an exclusivity that reaches into its territory" wi
         Nearest workable dates, 59 days earlier:
           New York, 2027-09-07 to 2027-09-30
 
+    Counteroffers, guaranteeing 10,000.00 in all
+      Hudson Workshop, guarantee 10,000.00
+        New York, 2027-09-07 to 2027-09-30
+        Send now: 59 days earlier.
+
     """
 
   with_tool(() => {

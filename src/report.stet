@@ -3,8 +3,10 @@ import time
 import ./alternatives { Alternative }
 import ./atlas { Territory }
 import ./clashes { Clash }
+import ./counteroffers { Counteroffer }
 import ./productions { Day, Money, Production, Run, Theater }
 import ./refusals { Obstacle, Refusal }
+import ./rights { Right }
 import ./settlement { Inquiry, Settlement }
 import ./signed { SignedClash }
 
@@ -16,10 +18,8 @@ pub fn text(settled: Settlement, today: Day) -> Text {
     request = production_lines(decision.request)
     match decision.verdict {
       :offered => {}
-      :pending(rights, refusal) => {
-        holders = distinct_names(rights.map(right => right.holder)).join(" and ")
-        pending.add("  {request}    Waits for {holders}. {outlook(refusal)}")
-      }
+      :pending(rights, refusal) =>
+        pending.add("  {request}    Waits for {holders(rights)}. {outlook(refusal)}")
       :turned_down(refusal) => turned_down.add("  {request}{refusal_lines(refusal)}")
     }
   }
@@ -30,6 +30,7 @@ pub fn text(settled: Settlement, today: Day) -> Text {
     + section("Holders to ask first", settled.holders_to_ask().map(inquiry_line).join(""))
     + section("Pending", pending)
     + section("Turned down", turned_down)
+    + counteroffer_section(settled)
 }
 
 fn section(title: Str, body: Str) -> Text {
@@ -40,6 +41,12 @@ fn warning(found: [SignedClash]) -> Text {
   if found.is_empty() { return "" }
   entries = found.map(entry => "  {entry.license.theater.name}\n{obstacle_lines(entry.obstacles)}")
   section("Signed licenses that clash", entries.join(""))
+}
+
+fn counteroffer_section(settled: Settlement) -> Text {
+  if settled.counteroffers.is_empty() { return "" }
+  title = "Counteroffers, guaranteeing {amount(settled.counteroffer_total())} in all"
+  section(title, settled.counteroffers.map(counteroffer_lines).join(""))
 }
 
 fn date(day: Day) -> time.Date { time.Date.from_day_number(day) }
@@ -53,8 +60,16 @@ fn distinct_names(theaters: [Theater]) -> List<Text> {
   by_key.values()
 }
 
+fn holders(rights: [Right]) -> Text {
+  distinct_names(rights.map(right => right.holder)).join(" and ")
+}
+
+fn theater_line(production: Production) -> Text {
+  "{production.theater.name}, guarantee {amount(production.guarantee)}\n"
+}
+
 fn production_lines(production: Production) -> Text {
-  var lines = "{production.theater.name}, guarantee {amount(production.guarantee)}\n"
+  var lines = theater_line(production)
   for run in production.runs {
     lines.add("    {run_text(run)}\n")
     terms = run.exclusivity else continue
@@ -147,12 +162,28 @@ fn clash_text(clash: Clash, rival: Str) -> Text {
 }
 
 fn alternative_lines(title: Str, alternative: Alternative) -> Text {
-  move = match alternative.shift.sign() {
+  runs = alternative.production.runs.map(run => "      {run_text(run)}\n")
+  "    {title}, {move_text(alternative.shift)}:\n" + runs.join("")
+}
+
+fn move_text(shift: Int) -> Text {
+  match shift.sign() {
     0 => "on the same dates"
-    1 => "{days(alternative.shift)} later"
-    else => "{days(-alternative.shift)} earlier"
+    1 => "{days(shift)} later"
+    else => "{days(-shift)} earlier"
+  }
+}
+
+fn counteroffer_lines(made: Counteroffer) -> Text {
+  entry = if made.terms is some(terms) {
+    action = if made.can_be_sent() { "Send now" } else { "Waits for {holders(made.waits_for)}" }
+    lowered = if made.has_lesser_billing() { ", with a lesser billing" } else { "" }
+    "  {production_lines(terms.production)}    {action}: {move_text(terms.shift)}{lowered}.\n"
+  } else {
+    "  {theater_line(made.request)}    No dates are left.\n"
   }
 
-  runs = alternative.production.runs.map(run => "      {run_text(run)}\n")
-  "    {title}, {move}:\n" + runs.join("")
+  if made.makes_way_for.is_empty() { return entry }
+  theaters = distinct_names(made.makes_way_for.map(earlier => earlier.theater)).join(" and ")
+  "{entry}    Makes way for {theaters}.\n"
 }

@@ -46,6 +46,11 @@ test "a report says who's waiting for whom, and marks a rival that's still pendi
 
     Turned down
       None
+
+    Counteroffers, guaranteeing 0.00 in all
+      Shore, guarantee 1.00
+        evanston, 1970-01-08 to 1970-01-09
+        Waits for Globe and Campus: 1 day earlier.
     """
 }
 
@@ -74,7 +79,28 @@ test "a report names a signed license, and the billing that's left on the same d
         Its run in boston overlaps the run in boston by Harbor (already licensed).
         Nearest workable dates, 2 days later:
           boston, 1970-01-07 to 1970-01-11
+
+    Counteroffers, guaranteeing 0.00 in all
+      Lake, guarantee 0.00
+        chicago, 1970-01-01 to 1970-01-11, world premiere
+        Send now: 10 days earlier.
+      Harbor, guarantee 0.00
+        boston, 1970-01-07 to 1970-01-11
+        Send now: 2 days later.
     """
+}
+
+test "a counteroffer names each theater that it makes way for once, in turn" {
+  // Late isn't named, since it's only in the way once Wide has moved for the others.
+  requests: List<Production> = [
+    staged_by("Wide", [exclusive(run_in(:chicago, 0, 4), 100)], 1),
+    staged_by("Lake", [run_in(:chicago, 0, 0)], 2),
+    staged_by("SHORE", [run_in(:milwaukee, 0, 0)], 2),
+    staged_by("Shore", [run_in(:evanston, 0, 0)], 3),
+    staged_by("Late", [run_in(:boston, 0, 0), run_in(:chicago, 5, 5)], 4),
+  ]
+  report = report_from("Counteroffers", Case { atlas: cities, today: 10, requests })
+  expect report.ends_with("    Send now: 16 days later.\n    Makes way for Shore and Lake.")
 }
 
 test "each signed license that clashes is named in its turn, above every one of its clashes" {
