@@ -114,3 +114,13 @@ test "a run that can't move may still take a lesser billing" {
   expect found?.production
     == staged_by("Ours", [free_during(run_in(:chicago, 50, 60, :regional), [])])
 }
+
+test "a run can move from one end of the calendar to the other" {
+  first_day = productions.first_day
+  last_day = productions.last_day
+  expect shift_for([run_in(:chicago, first_day, first_day)], [], last_day) == last_day - first_day
+
+  owner = exclusive(run_in(:chicago, first_day + 1, last_day), 0)
+  expect shift_for([run_in(:chicago, last_day, last_day)], [owner], first_day)
+    == first_day - last_day
+}

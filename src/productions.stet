@@ -7,6 +7,9 @@ import ./promises { is_moved, is_on_atlas, premiere_survives }
 // A date, as `time.Date.day_number` gives it.
 pub type Day = time.DayNumber
 
+pub const first_day: Day = -719_528  // 0000-01-01
+pub const last_day: Day = 2_932_896  // 9999-12-31
+
 // No period can be longer than the whole calendar.
 pub type Days = Int where 0 <= it <= 3_652_424
 

@@ -26,10 +26,39 @@ tours() {
 tours 301 1 | "$PROGRAM" - --today 2030-01-01 > report
 grep -qxF 'Licenses to offer, guaranteeing 151.00 in all' report
 [ "$(grep -c 'Nearest workable dates' report)" = 150 ]
+[ "$(grep -c 'Send now' report)" = 150 ]
 
 tours 9 50 | "$PROGRAM" - --today 2030-01-01 > report
 grep -qxF 'Licenses to offer, guaranteeing 5.00 in all' report
 [ "$(grep -c 'Nearest workable dates' report)" = 4 ]
+[ "$(grep -c 'Send now' report)" = 4 ]
+
+# Prints a case in which 150 theaters want one town to themselves on the same five days. Each is free
+# on those days in the next $1 years, and then from the year 5000 on.
+crowd() {
+  awk -v years="$1" 'BEGIN {
+    printf "{\"places\": {\"US\": {\"Road\": [\"Town\"]}}, \"requests\": ["
+    for (at = 0; at < 150; at++) {
+      printf "%s{\"theater\": \"Theater %d\", \"guarantee\": 1, \"runs\": [", at ? "," : "", at
+      printf "{\"place\": \"Town\", \"opens\": \"2030-01-01\", \"closes\": \"2030-01-05\","
+      printf "\"premiere\": \"world\", \"exclusive\": {\"radius\": 0}, \"free\": ["
+      for (year = 2030 + years; year > 2030; year--) printf "[\"%d-01-01\", \"%d-01-05\"],", year, year
+      printf "[\"5000-01-01\", \"9999-12-31\"]]}]}"
+    }
+    print "]}"
+  }'
+}
+
+# The last of them opens on $2. They're promised an answer in under a second.
+queues_quickly() {
+  crowd "$1" > case.json
+  (ulimit -t 1 && "$PROGRAM" case.json --today 2030-01-01 > report)
+  grep -qxF 'Counteroffers, guaranteeing 149.00 in all' report
+  tail -n 4 report | grep -qF "Town, $2 to"
+}
+
+queues_quickly 0 5002-01-11
+queues_quickly 500 2179-01-01
 
 # The same tours, all signed: each but the first clashes with the one before it.
 tours 5000 1 | sed 's/"requests": \[/"requests": [], "licensed": [/' > case.json

@@ -1,4 +1,4 @@
-// Why the few shifts that are tried always include the nearest one that works.
+// What it takes for a shift to work.
 part of alternatives
 
 // These restate the clashes as ranges of shifts, so that neighboring shifts can be compared.
@@ -35,45 +35,6 @@ spec fn is_clear_at(shift: Int, request: Production, rival: Production) -> Bool 
 spec fn works_at(shift: Int, request: Production, booked: [Production], today: Day) -> Bool {
   request.runs.all(run => today <= run.opens + shift and run.closes + shift <= 2_932_896)
     and booked.all(rival => is_clear_at(shift, request, rival))
-}
-
-spec fn has_every_edge(
-  shifts: [Int],
-  request: Production,
-  booked: [Production],
-  today: Day,
-) -> Bool {
-  shifts.has(0) and request.runs.all(ours => has_run_edges(shifts, ours, booked, today))
-}
-
-spec fn has_run_edges(shifts: [Int], ours: Run, booked: [Production], today: Day) -> Bool {
-  shifts.has(today - ours.opens)
-    and booked.all(rival => rival.runs.all(theirs => has_pair_edges(shifts, ours, theirs)))
-}
-
-spec fn has_pair_edges(shifts: [Int], ours: Run, theirs: Run) -> Bool {
-  every shift in shifts_just_clear_of(ours, theirs) { shifts.has(shift) }
-}
-
-// A shift that works can slide toward 0, and keep working, until it meets one that's tried.
-proof fn slides_to_edge(
-  shift: Int,
-  request: Production,
-  booked: [Production],
-  today: Day,
-  shifts: [Int],
-) {
-  require has_every_edge(shifts, request, booked, today), works_at(shift, request, booked, today)
-  claim any edge in shifts {
-    edge.abs() <= shift.abs() and works_at(edge, request, booked, today)
-  }
-
-  decreases shift.abs()
-
-  if not shifts.has(shift) {
-    next = if shift > 0 { shift - 1 } else { shift + 1 }
-    slides_to_edge(next, request, booked, today, shifts)
-  }
 }
 
 // Giving up a premiere never causes a clash.
