@@ -1,5 +1,4 @@
 import ./fixtures { free_during, run_in }
-import ./productions { Day }
 
 fn busy_around(free: [(Day, Day)]) -> List<(Day, Day)> {
   busy_periods(free_during(run_in(:chicago, 10, 20), free)).map(busy => (busy.first, busy.last))

@@ -160,9 +160,16 @@ pub spec fn granted_count(lineup: [Size], requests: [Production]) -> Int {
 
 // Whether `moved` is the request with every date `shift` days later, and nothing else changed.
 pub spec fn is_moved(moved: Production, request: Production, shift: Int) -> Bool {
-  if moved.theater != request.theater or moved.guarantee != request.guarantee { return false }
-  moved.runs.size == request.runs.size
+  differs_only_in_runs(moved, request)
     and every stop, run in request.runs { is_moved_run(moved.runs[stop], run, shift) }
+}
+
+pub spec fn differs_only_in_runs(a: Production, b: Production) -> Bool {
+  a.theater == b.theater
+    and a.guarantee == b.guarantee
+    and a.same_weekday == b.same_weekday
+    and a.same_billing == b.same_billing
+    and a.runs.size == b.runs.size
 }
 
 pub spec fn is_moved_run(moved: Run, run: Run, shift: Int) -> Bool {
@@ -171,12 +178,12 @@ pub spec fn is_moved_run(moved: Run, run: Run, shift: Int) -> Bool {
     and moved.place == run.place
     and moved.premiere == run.premiere
     and moved.exclusivity == run.exclusivity
+    and moved.free == run.free
 }
 
 // Like `is_moved`, except that any run's billing may be lower than the one that it asked for.
 pub spec fn is_rebilled(moved: Production, request: Production, shift: Int) -> Bool {
-  if moved.theater != request.theater or moved.guarantee != request.guarantee { return false }
-  moved.runs.size == request.runs.size
+  differs_only_in_runs(moved, request)
     and every stop, run in request.runs { is_rebilled_run(moved.runs[stop], run, shift) }
 }
 
@@ -186,6 +193,7 @@ pub spec fn is_rebilled_run(moved: Run, run: Run, shift: Int) -> Bool {
     and moved.place == run.place
     and prestige(moved.premiere) <= prestige(run.premiere)
     and moved.exclusivity == run.exclusivity
+    and moved.free == run.free
 }
 
 pub spec fn prestige(billing: Premiere?) -> Int {
@@ -195,4 +203,20 @@ pub spec fn prestige(billing: Premiere?) -> Int {
     some(:national) => 2
     some(:world) => 3
   }
+}
+
+pub spec fn is_free_on(day: Int, run: Run) -> Bool {
+  periods = run.free else return true
+  run.opens <= day <= run.closes or periods.any(period => period.first <= day <= period.last)
+}
+
+pub spec fn is_free_when_moved(run: Run, shift: Int) -> Bool {
+  opaque
+  every day in run.opens + shift..run.closes + shift + 1 { is_free_on(day, run) }
+}
+
+// Whether the theater hasn't ruled out moving by this many days.
+pub spec fn can_take_dates(request: Production, shift: Int) -> Bool {
+  (shift % 7 == 0 or not request.same_weekday)
+    and request.runs.all(run => is_free_when_moved(run, shift))
 }
