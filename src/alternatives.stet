@@ -4,7 +4,8 @@ part proofs/alternatives
 import ./clashes { fits }
 import ./productions { Day, Premiere, Production, Run }
 import ./promises {
-  can_join, can_take_dates, differs_only_in_runs, is_moved, is_rebilled, is_rebilled_run, prestige,
+  can_join, can_take_dates, differs_only_in_runs, is_free_on, is_moved, is_rebilled,
+  is_rebilled_run, prestige,
 }
 import ./shifts { is_as_good, works_at }
 
@@ -79,6 +80,18 @@ pub spec fn is_best_rebilling(
           }
         }
     }
+  }
+}
+
+// This goes by the runs that the theater is sent, and not by the shift that comes with them.
+pub spec fn is_acceptable(terms: Alternative?, request: Production) -> Bool {
+  opaque
+  sent = terms?.production else return true
+  sent.runs.size == request.runs.size and every stop, asked in request.runs {
+    run = sent.runs[stop]
+    (every day in run.opens..run.closes + 1 { is_free_on(day, asked) })
+      and (not request.same_weekday or run.opens.floor_mod(7) == asked.opens.floor_mod(7))
+      and (not request.same_billing or run.premiere == asked.premiere)
   }
 }
 

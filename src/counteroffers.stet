@@ -1,7 +1,10 @@
 // Gives the requests that didn't get their dates counteroffers that can all be signed together.
+part proofs/counteroffers
+
 import ./alternatives { Alternative }
 import ./clashes { are_compatible }
 import ./productions { Day, Production }
+import ./promises { can_coexist, can_join }
 import ./rights { Right }
 
 // A request that's neither offered nor held.
@@ -25,10 +28,52 @@ pub fn Counteroffer.has_lesser_billing(self) -> Bool {
   terms.production.runs.map(run => run.premiere) != @request.runs.map(run => run.premiere)
 }
 
+// The productions that these counteroffers would license.
+pub spec fn proposed(made: [Counteroffer]) -> [Production] {
+  made.flat_map(one => if one.terms is some(terms) { [terms.production] } else { [] })
+}
+
+// Whether the terms are the nearest with the requested billing, or else the best with a lesser one.
+// None is only right if nothing that the theater can take would work.
+pub spec fn is_best_left(
+  terms: Alternative?,
+  request: Production,
+  taken: [Production],
+  today: Day,
+) -> Bool {
+  opaque
+  can_keep_billing = any other: Alternative {
+    alternatives.is_workable(other, request, taken, today)
+  }
+
+  if can_keep_billing { return alternatives.is_nearest(terms, request, taken, today) }
+  found = terms else return alternatives.has_no_nearer_rebilling(none, request, taken, today)
+  alternatives.is_best_rebilling(found, request, taken, today)
+}
+
+pub spec fn are_best_in_turn(made: [Counteroffer], booked: [Production], today: Day) -> Bool {
+  opaque
+  every at, one in made {
+    is_best_left(one.terms, one.request, booked + proposed(made[..at]), today)
+  }
+}
+
 // Each turn gets the best that's left by what's booked and by the turns before it.
 pub fn take_turns(turns: [Turn], booked: [Production], today: Day) -> List<Counteroffer> {
+  claim are_best_in_turn(result, booked, today)
+  claim result.size == turns.size
+  claim every at, turn in turns {
+    result[at].request == turn.request and result[at].waits_for == turn.waits_for
+  }
+
   var made = List<Counteroffer>(), taken = copy booked
-  for turn in turns {
+  for done, turn in turns {
+    invariant made.size == done and taken == booked + proposed(made)
+    invariant are_best_in_turn(made, booked, today)
+    invariant every at, one in made {
+      one.request == turns[at].request and one.waits_for == turns[at].waits_for
+    }
+
     terms = best_terms(turn.request, taken, today)
     makes_way_for = taken[booked.size..].filter(
       earlier => turn.first_choice is some(wanted)
@@ -48,6 +93,8 @@ pub fn take_turns(turns: [Turn], booked: [Production], today: Day) -> List<Count
 
 // The requested billing is worth any wait.
 fn best_terms(request: Production, taken: [Production], today: Day) -> Alternative? {
+  claim is_best_left(result, request, taken, today)
+
   alternatives.nearest_dates(request, taken, today)
     else alternatives.nearest_with_any_billing(request, taken, today)
 }

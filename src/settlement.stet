@@ -1,4 +1,5 @@
 // The library's entry point: `settle` answers every request in a case.
+import ./alternatives { is_acceptable }
 import ./atlas { Atlas }
 import ./counteroffers { Counteroffer, Turn }
 import ./lineup
@@ -77,6 +78,22 @@ pub spec fn respects_rights(decision: Decision, case: Case) -> Bool {
     and awaited == case.rights.filter(
       right => must_ask_first(right, decision.request, case.atlas, case.today)
     )
+}
+
+// Whether each request without its dates has one turn, largest guarantee first.
+pub spec fn gives_each_a_turn(made: [Counteroffer], decisions: [Decision]) -> Bool {
+  opaque
+  refused = decisions.filter(decision => not has_its_dates(decision))
+  is_permutation(made.map(one => one.request), refused.map(decision => decision.request))
+    and every at in 1..made.size { made[at - 1].request.guarantee >= made[at].request.guarantee }
+}
+
+pub spec fn wait_for_their_holders(made: [Counteroffer], case: Case) -> Bool {
+  opaque
+  every one in made {
+    one.waits_for
+      == case.rights.filter(right => must_ask_first(right, one.request, case.atlas, case.today))
+  }
 }
 
 pub spec fn agrees_with_its_atlas(case: Case) -> Bool {
@@ -167,6 +184,16 @@ pub fn settle(case: Case) -> Settlement {
     signed.reports_every_clash(result.signed_clashes, case.licensed)
   }
 
+  claim if succeeds { gives_each_a_turn(result.counteroffers, result.decisions) }
+  claim if succeeds { wait_for_their_holders(result.counteroffers, case) }
+  claim if succeeds {
+    counteroffers.are_best_in_turn(
+      result.counteroffers,
+      going_ahead(case, result.decisions),
+      case.today,
+    )
+  }
+
   case.check_against_atlas()
 
   // Rights play no part in the choice, so the end of one never takes away an offer.
@@ -186,7 +213,7 @@ pub fn settle(case: Case) -> Settlement {
   prove decisions.count(decision => has_its_dates(decision)) == granted_count(chosen, case.requests)
 
   // The bookings are what's going ahead, in another order.
-  booked = bookings.map(booking => booking.production)
+  spec booked = bookings.map(booking => booking.production)
   spec ahead = going_ahead(case, decisions)
   prove every at in chosen {
     has_its_dates(decisions[at]) and ahead.has(decisions[at].request)
@@ -209,7 +236,7 @@ pub fn settle(case: Case) -> Settlement {
   Settlement {
     decisions,
     signed_clashes: signed.find_clashes(case.licensed),
-    counteroffers: counteroffers.take_turns(turns(decisions), booked, case.today),
+    counteroffers: case.counteroffers(decisions),
   }
 }
 
@@ -257,13 +284,48 @@ fn Case.decide(self, request: Production, is_chosen: Bool, bookings: [Booking]) 
   Decision { request, verdict }
 }
 
-// The largest guarantee goes first, and equals stay in the order that they're listed.
-fn turns(decisions: [Decision]) -> List<Turn> {
-  decisions.filter_map(decision => decision.turn()).sorted_by(turn => -turn.request.guarantee.units)
+fn Case.counteroffers(self, decisions: [Decision]) -> List<Counteroffer> {
+  claim counteroffers.are_best_in_turn(result, going_ahead(self, decisions), @today)
+  claim gives_each_a_turn(result, decisions)
+  claim if decisions.all(decision => respects_rights(decision, self)) {
+    wait_for_their_holders(result, self)
+  }
+
+  granted = decisions.filter(decision => decision.verdict is :offered | :pending(_, none))
+  booked = @licensed + granted.map(decision => decision.request)
+  in_turn = refused_in_turn(decisions)
+  made = counteroffers.take_turns(in_turn.map(decision => decision.turn()), booked, @today)
+  prove made.map(one => one.request) == in_turn.map(decision => decision.request)
+  made
 }
 
-fn Decision.turn(self) -> Turn? {
-  :turned_down(refusal) | :pending(_, some(refusal)) = @verdict else return none
+// The largest guarantee goes first, and equals stay in the order that they're listed.
+fn refused_in_turn(decisions: [Decision]) -> List<Decision> {
+  claim is_permutation(
+    result.map(decision => decision.request),
+    decisions.filter(decision => not has_its_dates(decision)).map(decision => decision.request),
+  )
+  claim every decision in result { decisions.has(decision) }
+  claim every at in 1..result.size {
+    result[at - 1].request.guarantee >= result[at].request.guarantee
+  }
+
+  refused = decisions.filter(decision => decision.verdict is not :offered | :pending(_, none))
+  prove refused == decisions.filter(decision => not has_its_dates(decision))
+  refused.sorted_by(decision => -decision.request.guarantee.units)
+}
+
+fn Decision.turn(self) -> Turn {
+  claim result.request == @request
+  claim every case: Case {
+    if respects_rights(self, case) {
+      result.waits_for
+        == case.rights.filter(right => must_ask_first(right, @request, case.atlas, case.today))
+    }
+  }
+
+  :turned_down(refusal) | :pending(_, some(refusal)) =
+    @verdict else panic("only a refused request has a turn")
   waits_for: List<Right> = if @verdict is :pending(blocking, _) { blocking } else { [] }
   Turn {
     request: @request,
@@ -294,6 +356,11 @@ pub fn Settlement.total_guarantee(self) -> Money {
 
 // What's guaranteed by the counteroffers that can be sent now.
 pub fn Settlement.counteroffer_total(self) -> Money {
+  claim result.units
+    == @counteroffers
+      .filter(made => made.terms is not none and made.waits_for.size == 0)
+      .sum(made => made.request.guarantee.units)
+
   @counteroffers.sum(made => if made.can_be_sent() { made.request.guarantee } else { 0 })
 }
 
@@ -445,6 +512,57 @@ pub proof fn no_offer_is_shown_to_trespass(case: Case) {
           is_on_atlas(decision.request, case.atlas) and can_coexist(decision.request, rival)
         }
       }
+    }
+  }
+}
+
+// Any counteroffer could be signed beside all that's going ahead, and beside any other one.
+pub proof fn counteroffers_can_all_be_signed(case: Case) {
+  claim if settle(case) returns settled {
+    every at, made in settled.counteroffers {
+      if made.terms is some(ours) {
+        can_join(ours.production, going_ahead(case, settled.decisions), case.today)
+          and every other_at, other in settled.counteroffers {
+            if other_at != at and other.terms is some(theirs) {
+              can_coexist(ours.production, theirs.production)
+            }
+          }
+      }
+    }
+  } by {
+    if settle(case) returns settled {
+      counteroffers.do_no_harm(
+        settled.counteroffers,
+        going_ahead(case, settled.decisions),
+        case.today,
+      )
+    }
+  }
+}
+
+pub proof fn nobody_gets_what_it_ruled_out(case: Case) {
+  claim if settle(case) returns settled {
+    every made in settled.counteroffers { is_acceptable(made.terms, made.request) }
+  } by {
+    if settle(case) returns settled {
+      counteroffers.do_no_harm(
+        settled.counteroffers,
+        going_ahead(case, settled.decisions),
+        case.today,
+      )
+    }
+  }
+
+  claim if settle(case) returns settled {
+    every decision in settled.decisions {
+      if decision.verdict is :turned_down(refusal) | :pending(_, some(refusal)) {
+        is_acceptable(refusal.nearest, decision.request)
+          and is_acceptable(refusal.with_lesser_billing, decision.request)
+      }
+    }
+  } by {
+    if settle(case) returns settled {
+      alternatives.workable_is_acceptable(going_ahead(case, settled.decisions), case.today)
     }
   }
 }

@@ -1,0 +1,49 @@
+// Why counteroffers that are each the best in their turn can all be signed, and can all be taken.
+part of counteroffers
+
+proof fn best_terms_work(made: [Counteroffer], booked: [Production], today: Day, at: Int) {
+  require are_best_in_turn(made, booked, today), 0 <= at < made.size
+  claim alternatives.is_acceptable(made[at].terms, made[at].request)
+  claim if made[at].terms is some(terms) {
+    alternatives.is_workable_if_rebilled(
+      terms,
+      made[at].request,
+      booked + proposed(made[..at]),
+      today,
+    )
+  }
+
+  alternatives.workable_is_acceptable(booked + proposed(made[..at]), today)
+  prove is_best_left(made[at].terms, made[at].request, booked + proposed(made[..at]), today)
+}
+
+proof fn fits_beside_earlier(made: [Counteroffer], booked: [Production], today: Day, at: Int) {
+  require are_best_in_turn(made, booked, today), 0 <= at < made.size
+  claim if made[at].terms is some(ours) {
+    can_join(ours.production, booked, today) and every earlier in 0..at {
+      if made[earlier].terms is some(theirs) { can_coexist(ours.production, theirs.production) }
+    }
+  }
+
+  best_terms_work(made, booked, today, at)
+  prove every earlier in 0..at {
+    if made[..at][earlier].terms is some(theirs) { proposed(made[..at]).has(theirs.production) }
+  }
+}
+
+pub proof fn do_no_harm(made: [Counteroffer], booked: [Production], today: Day) {
+  require are_best_in_turn(made, booked, today)
+  claim every at, one in made { alternatives.is_acceptable(one.terms, one.request) } by {
+    best_terms_work(made, booked, today, at)
+  }
+
+  claim every at, one in made {
+    if one.terms is some(ours) {
+      can_join(ours.production, booked, today) and every earlier in 0..at {
+        if made[earlier].terms is some(theirs) { can_coexist(ours.production, theirs.production) }
+      }
+    }
+  } by {
+    fits_beside_earlier(made, booked, today, at)
+  }
+}
