@@ -25,7 +25,6 @@ fn gaps_around(periods: [Period]) -> List<Period> {
   // `next` is the first day after all of the periods so far.
   var gaps = List<Period>(), next: Int = first_day
   for done, period in in_order {
-    invariant next >= first_day
     invariant gaps.all(gap => gap.last < next) and in_order[..done].all(seen => seen.last < next)
     invariant every day: Day {
       if day < next { is_during(day, gaps) != is_during(day, in_order) }

@@ -81,5 +81,11 @@ pub fn between(request: Production, rival: Production) -> List<Clash> {
     }
   }
 
+  prove if found.is_empty() {
+    request.runs.all(
+      ours => rival.runs.all(theirs => not runs_clash(ours, theirs, is_same_theater))
+    )
+  }
+
   found
 }

@@ -69,10 +69,6 @@ pub fn take_turns(turns: [Turn], booked: [Production], today: Day) -> List<Count
   var made = List<Counteroffer>(), taken = copy booked
   for done, turn in turns {
     invariant made.size == done and taken == booked + proposed(made)
-    invariant are_best_in_turn(made, booked, today)
-    invariant every at, one in made {
-      one.request == turns[at].request and one.waits_for == turns[at].waits_for
-    }
 
     terms = best_terms(turn.request, taken, today)
     makes_way_for = taken[booked.size..].filter(

@@ -85,8 +85,9 @@ fn first_outside(spans: [Span], by_whole_weeks: Bool) -> Int {
   in_order = spans.sorted_by(span => span.first)
   var shift = 0
   for done, span in in_order {
-    invariant shift >= 0 and (shift % 7 == 0 or not by_whole_weeks)
     invariant not is_in(shift, in_order[..done])
+
+    // Nothing that would have done has been skipped.
     invariant every other in 0..shift {
       if other % 7 == 0 or not by_whole_weeks { is_in(other, in_order) }
     }

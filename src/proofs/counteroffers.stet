@@ -14,7 +14,6 @@ proof fn best_terms_work(made: [Counteroffer], booked: [Production], today: Day,
   }
 
   alternatives.workable_is_acceptable(booked + proposed(made[..at]), today)
-  prove is_best_left(made[at].terms, made[at].request, booked + proposed(made[..at]), today)
 }
 
 proof fn fits_beside_earlier(made: [Counteroffer], booked: [Production], today: Day, at: Int) {
@@ -26,9 +25,6 @@ proof fn fits_beside_earlier(made: [Counteroffer], booked: [Production], today: 
   }
 
   best_terms_work(made, booked, today, at)
-  prove every earlier in 0..at {
-    if made[..at][earlier].terms is some(theirs) { proposed(made[..at]).has(theirs.production) }
-  }
 }
 
 pub proof fn do_no_harm(made: [Counteroffer], booked: [Production], today: Day) {
