@@ -5,6 +5,7 @@ Settles theaters' competing requests to stage a new play. Give it the proposed r
 - **the licenses to offer,** from the compatible set with the largest total guarantee, ranked by guarantee
 - **the holders to ask first,** and the requests that are pending until they answer
 - **the nearest workable dates** for those turned down, with what's in their way, and the lesser billing that's left if their premiere is gone
+- **counteroffers that can be sent together,** for the requests that are neither offered nor held
 - **the signed licenses that clash** with each other, if any do, as a warning that changes no answer and no exit code
 
 It's a Stet library, with a small command that drives it.
@@ -18,7 +19,7 @@ That prints [examples/nine-theaters.txt](examples/nine-theaters.txt). Without `-
 
 Nothing is saved. When an offer is signed, move it from `requests` to `licensed`. When a holder says no, mark the right `"declined": true`. When a holder takes it up, add that production to `licensed` and remove the right. Then run it again. If that production breaks a promise that you've already signed, the report begins with "Signed licenses that clash".
 
-Each suggestion works beside what's licensed, offered and held, but two suggestions may clash with each other. Enter the new dates as a request before you promise them.
+Each suggestion works beside what's licensed, offered and held, but two suggestions may clash with each other. Counteroffers never do. They're in the report's last section, where each request takes its turn by guarantee and gets the best that's left: the nearest dates with its own billing, however far off, or else the nearest with a lesser one. Send those marked "Send now". One that waits for a holder keeps its dates, but isn't in the total.
 
 ## The case file
 
@@ -29,7 +30,7 @@ Each suggestion works beside what's licensed, offered and held, but two suggesti
 | `places` | Place names, by country and then by region. These are the territories of national and regional premieres. |
 | `distances`? | Entries such as `["Chicago", "Evanston", 14]`, in whole miles or any other one unit. |
 | `unlisted_farther_than`? | Your word that all other pairs of places are more than this far apart (0 if left out). A larger radius needs the distance from its center to every place. |
-| `requests` | Each has a `theater`, a `guarantee` and `runs`, one for each stop. All guarantees are in one currency. |
+| `requests` | Each has a `theater`, a `guarantee` and `runs`, one for each stop, and `same_weekday`? and `same_billing`?. All guarantees are in one currency. |
 | `licensed`? | Signed productions, including past ones, in the same form. They need no `guarantee`. |
 | `rights`? | Each has a `holder`, a `territory`, `expires`? (its last day) and `declined`?. |
 
@@ -39,6 +40,12 @@ A theater is known only by its name, so give namesakes different ones, such as "
 
 A run has a `place`, the days that it `opens` and `closes`, a `premiere`? (`"world"`, `"national"` or `"regional"`) and `exclusive`?, which has a `radius`, `days_before`? and `days_after`?.
 
+Three optional fields say what a theater can take. They limit its suggestions and its counteroffer, and never change which requests are offered, pending or turned down.
+
+- A run's `free` lists the periods when its stage is free, such as `[["2028-02-01", "2028-02-29"]]`. The run can only move to those days and the ones that it asked for. Without the field every day is free, and with `[]` it can't move.
+- A request's `"same_weekday": true` lets it move by whole weeks only.
+- A request's `"same_billing": true` rules out a lesser billing.
+
 A right's territory is `"world"`, `{"country": "US"}`, `{"region": ["US", "Midwest"]}` or `{"around": ["New York", 50]}`.
 
 ## The library
@@ -46,6 +53,8 @@ A right's territory is `"world"`, `{"country": "US"}`, `{"region": ["US", "Midwe
 In your own project, run `stet add DIR plays/stagings`, where DIR is this folder, and write `import plays/stagings`. [stagings.stet](stagings.stet) lists all that you can use.
 
 Build places with an `Atlas`, put it in a `Case` with the `Production`s and `Right`s, and call `stagings.settle`. It reads no files and no clock. [examples/two_theaters.stet](examples/two_theaters.stet) is a whole program that does so. `parse_case` reads a `Case` from JSON, and `report_text` words the answer. A `Settlement` has a `Decision` for each request, and a `SignedClash` for each signed license that clashes with one listed before it.
+
+A `Run`'s `free` is a list of `Period`s, and a `Production` has `same_weekday` and `same_billing`. `Settlement.counteroffers` has a `Counteroffer` for each turn, with its `terms` (none if no dates are left), the rights that it `waits_for`, and the earlier counteroffers that it `makes_way_for`. Ask `can_be_sent()` before you send one. `counteroffer_total()` adds up those that can be.
 
 `settle` fails with an `AtlasError` if the case doesn't agree with its atlas: a place comes from another atlas, a country or a region has no place in it, or an area from `Atlas.around` has been outdated by a place or a distance that was added later. To mend the last, take the area again. `Atlas.around` fails if its radius needs a distance that's missing, and so does `settle` if the radius has come to need one since. `Atlas.add_distance` also fails for a place from another atlas.
 
@@ -61,8 +70,13 @@ These are proved of the library's answer. src/promises.stet defines the terms, a
 - A request is only turned down if it opens in the past or clashes with something that's licensed, offered or held, even if it guarantees nothing.
 - A refusal names every production that's in the way and no other, says rightly whether each is licensed, offered or held, and gives at least one reason for each. Every reason is true.
 - No compatible set of requests guarantees more than those that are offered or held, or as much with more requests. Offers are ranked by guarantee, and the total is theirs alone.
-- The nearest dates work, and no smaller move of the whole request does. If it finds none, no move would work.
+- No suggestion or counteroffer has a day, a weekday or a billing that the theater has ruled out. Below, dates and billings only "work" if the theater can take them.
+- The nearest dates work, and no smaller move of the whole request does, nor an equal move to later dates. If it finds none, no move would work.
 - A suggestion with a lesser billing works, changes only the request's dates and billings, and raises no billing. It's on the nearest dates that any lesser billing allows, and it's made exactly when those are nearer than any on the requested terms.
+- Each request that's neither offered nor held gets one turn at a counteroffer, largest guarantee first.
+- No counteroffer opens in the past, or clashes with another or with anything that's licensed, offered or held. It changes only the request's dates and billings, and raises no billing.
+- Each counteroffer is the best that's left in its turn. It has the nearest dates that work with the requested billing. If there are none, it has the nearest that work with a lesser one, and each stop has the best billing that's left. Later dates win a tie, and there's only no counteroffer if nothing works.
+- A counteroffer waits for exactly the rights that block its request. The total counts just those that have dates and wait for none.
 - Each signed license that clashes with one listed before it is returned once, in listed order, with every clash that it has with those earlier ones and none that isn't real.
 - A territory's country or region covers its places however either name is capitalized. A radius covers exactly the places that the case's atlas lists as within it, and a radius is refused exactly when it needs a missing distance: one that `unlisted_farther_than` doesn't vouch for, or that two listed distances put within it.
 - No offered or held run falls inside the exclusive radius and dates of another theater that's licensed, offered or held, where the listed distance shows it to be inside, or where there's none and two listed distances do.
@@ -72,16 +86,17 @@ src/atlas.stet proves that an atlas has one spelling for each name, and only hol
 
 **Where the proofs stop.** They start at a `Case` and end at a `Settlement`, and cover calls that return, so they don't rule out a panic or a search that takes too long. They rely on Stet's `unicode.name_key` to say which names match, and take the distances, `unlisted_farther_than` and any hand-written list of places as true.
 
-**Checked at run time.** Whenever one is made, a run mustn't close before it opens, a production needs a run and mustn't destroy its own premiere, and a case's guarantees mustn't be too large to add up. The library panics otherwise, and the command refuses the file.
+**Checked at run time.** Whenever one is made, a run mustn't close before it opens, a free period mustn't end before it starts, a production needs a run and mustn't destroy its own premiere, and a case's guarantees mustn't be too large to add up. The library panics otherwise, and the command refuses the file.
 
 **Only tested.** These have tests and no proof:
 
-- the remaining ties: between sets of the same total and size, equal offers, and equally near dates
+- the remaining ties: between sets of the same total and size, equal offers, turns with equal guarantees, and equally near dates for a suggestion with a lesser billing
 - that a refusal lists every clash with a rival, and not just one
 - which place is named when several distances are missing
-- that each stop of a lesser billing gets the best one that's left
+- that each stop of a suggestion with a lesser billing gets the best one that's left
+- whom a counteroffer makes way for
 - reading the file, finding the local date, wording the report and the exit codes
 
 src/model.tests also compares whole settlements with a model that tries every set of requests and every day.
 
-The search is exact and has no limit, so it can take exponential time. Nine theaters are settled at once. In generated cases, 150 single runs or 80 tours took under a second, but 100 four-stop tours in one season took 30 seconds and over 600 MB. Signed licenses are compared pair by pair, so 2,000 took under 0.1 seconds and 20,000 about 4.
+The search is exact and has no limit, so it can take exponential time. Nine theaters are settled at once. In generated cases, 150 single runs or 80 tours took under a second, but 100 four-stop tours in one season took 30 seconds and over 600 MB. The length of a free period costs nothing, but their number does: 150 runs with 1,000 periods each took up to 0.4 seconds and 300 MB. Signed licenses are compared pair by pair, so 2,000 took under 0.1 seconds and 20,000 about 4.
