@@ -293,39 +293,41 @@ fn Case.counteroffers(self, decisions: [Decision]) -> List<Counteroffer> {
 
   granted = decisions.filter(decision => decision.verdict is :offered | :pending(_, none))
   booked = @licensed + granted.map(decision => decision.request)
-  in_turn = refused_in_turn(decisions)
-  made = counteroffers.take_turns(in_turn.map(decision => decision.turn()), booked, @today)
-  prove made.map(one => one.request) == in_turn.map(decision => decision.request)
+  turns = turns_in_order(decisions)
+  made = counteroffers.take_turns(turns, booked, @today)
+  prove made.map(one => one.request) == turns.map(turn => turn.request)
   made
 }
 
 // The largest guarantee goes first, and equals stay in the order that they're listed.
-fn refused_in_turn(decisions: [Decision]) -> List<Decision> {
+fn turns_in_order(decisions: [Decision]) -> List<Turn> {
   claim is_permutation(
-    result.map(decision => decision.request),
+    result.map(turn => turn.request),
     decisions.filter(decision => not has_its_dates(decision)).map(decision => decision.request),
   )
-  claim every decision in result { decisions.has(decision) }
+  claim every turn in result { decisions.any(decision => is_turn_of(turn, decision)) }
   claim every at in 1..result.size {
     result[at - 1].request.guarantee >= result[at].request.guarantee
   }
 
-  refused = decisions.filter(decision => decision.verdict is not :offered | :pending(_, none))
-  prove refused == decisions.filter(decision => not has_its_dates(decision))
-  refused.sorted_by(decision => -decision.request.guarantee.units)
+  turns = decisions.filter_map(decision => decision.turn())
+  prove turns.map(turn => turn.request)
+    == decisions.filter(decision => not has_its_dates(decision)).map(decision => decision.request)
+  turns.sorted_by(turn => -turn.request.guarantee.units)
 }
 
-fn Decision.turn(self) -> Turn {
-  claim result.request == @request
-  claim every case: Case {
-    if respects_rights(self, case) {
-      result.waits_for
-        == case.rights.filter(right => must_ask_first(right, @request, case.atlas, case.today))
-    }
+spec fn is_turn_of(turn: Turn, decision: Decision) -> Bool {
+  turn.request == decision.request and match decision.verdict {
+    :pending(blocking, _) => turn.waits_for == blocking
+    :offered | :turned_down(_) => turn.waits_for.is_empty()
   }
+}
 
-  :turned_down(refusal) | :pending(_, some(refusal)) =
-    @verdict else panic("only a refused request has a turn")
+fn Decision.turn(self) -> Turn? {
+  claim (result is none) == has_its_dates(self)
+  claim if result is some(turn) { is_turn_of(turn, self) }
+
+  :turned_down(refusal) | :pending(_, some(refusal)) = @verdict else return none
   waits_for: List<Right> = if @verdict is :pending(blocking, _) { blocking } else { [] }
   Turn {
     request: @request,
