@@ -1,14 +1,16 @@
 # Notes
 
 ## Open questions
-None.
+- A request that's marked as our choice is to be "offered as it was asked for". What if that would break rules 1 to 3, 8 or 9, or it opens in the past? For now those rules win. It's pending if a right blocks it, and it doesn't get its dates if it opens in the past or clashes with a signed license.
+- Which of our choices should go ahead when they clash with each other? For now they're settled first, as if they were the only requests, so an unmarked request never decides between them, even in a tie.
+- Should a choice that doesn't get its dates have an earlier turn at a counteroffer? For now its turn goes by its guarantee, like any other.
 
 ## Rules that must always hold
 1. No offered run falls inside another theater's exclusive area and dates, and nobody is offered an exclusivity that another run already breaks.
 2. Nothing opens before a promised premiere within that premiere's territory, and no premiere is promised twice.
 3. A request blocked by a right of first refusal stays pending until that right is declined or expires, and we're told whom to ask. No holder is asked about a request that its right doesn't block.
 4. Every request gets one answer, and nobody is turned down without a real obstacle, even if they guarantee nothing.
-5. No other set of compatible requests would guarantee us more.
+5. No other way of settling the rest around our choices would guarantee us more. If none is marked, no other set of compatible requests would.
 6. The dates suggested to a theater really work, and no nearer ones that it can take do.
 7. Every clash between two signed licenses is reported, and none that isn't real.
 8. Nobody is offered a run or an exclusivity in another theater's territory while that theater's right of first refusal is in force.
@@ -16,9 +18,12 @@ None.
 10. Every offer, held request and counteroffer could be signed together, without breaking anyone's exclusivity or premiere.
 11. No theater is suggested or counteroffered dates or a billing that it has ruled out.
 12. Each theater gets the best counteroffer that's left in its turn, and none is to be sent while a right blocks it.
+13. Our choice is never passed over for the sake of a larger guarantee from requests that we haven't marked.
 
 ## Other rules
-- The best set is the one with the largest total guarantee. A premiere has no value beyond its guarantee.
+- The best set is the one with the largest total guarantee that our choices leave possible. A premiere has no value beyond its guarantee.
+- A choice that doesn't get its dates keeps no other request from getting its own.
+- "Our choice." is only printed under "Licenses to offer", and not for a request that's pending, turned down or counteroffered.
 - The search is exact, and has no limit on its size or its time.
 - A shared opening day destroys a premiere, within that premiere's territory.
 - A right in force blocks another theater's request, whatever its dates, if one of its runs is in the right's territory, or has an exclusive area that shares one of the case's places with it. A premiere alone, billed outside the territory, isn't blocked.
