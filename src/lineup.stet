@@ -1,21 +1,25 @@
 // Chooses which requests get their dates.
 import ./clashes { are_compatible, fits }
 import ./productions { Day, Production }
-import ./promises { can_coexist, can_join, granted_count, guaranteed_cents, is_possible }
+import ./promises {
+  can_coexist, can_join, granted_count, guaranteed_cents, is_possible, keeps_choices,
+}
 import ./search { Candidate }
 
-// Returns the positions of the compatible requests with the largest total guarantee. A tie goes to
-// the set with more requests, and then to the request that's listed first.
+// Returns the positions of the requests that get their dates. Our choices are settled first, and
+// then the rest around them. Each time, the compatible set with the largest total guarantee wins. A
+// tie goes to the set with more requests, and then to the request that's listed first.
 pub fn choose(requests: [Production], licensed: [Production], today: Day) -> List<Size> {
   claim is_possible(result, requests, licensed, today)
   claim every other: List<Size> {
-    if is_possible(other, requests, licensed, today) {
+    if is_possible(other, requests, licensed, today) and keeps_choices(other, result, requests) {
       guaranteed_cents(other, requests) <= guaranteed_cents(result, requests)
     }
   }
 
   claim every other: List<Size> {
     if is_possible(other, requests, licensed, today)
+        and keeps_choices(other, result, requests)
         and guaranteed_cents(other, requests) == guaranteed_cents(result, requests) {
       granted_count(other, requests) <= granted_count(result, requests)
     }
@@ -39,7 +43,12 @@ pub fn choose(requests: [Production], licensed: [Production], today: Day) -> Lis
     }
   }
 
-  search.best_set(candidates, eligible)
+  ours = search.best_set(candidates, eligible.filter(at => requests[at].our_choice))
+  displaced = Set.of(ours.flat_map(at => candidates[at].rivals))
+
+  // Ours are still open and have no rivals left, so the best set has them all.
+  open = eligible.filter(at => not displaced.has(at))
+  search.best_set(candidates, open)
 }
 
 fn candidate(requests: [Production], at: Size) -> Candidate {

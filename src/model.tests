@@ -82,7 +82,8 @@ fn best_lineup(case: Case) -> List<Size> {
   }
 
   lineups.sort_by(lineup => (-lineup.sum(at => case.requests[at].guarantee.units), -lineup.size))
-  lineups[0]
+  ours = lineups.filter(lineup => lineup.all(at => case.requests[at].our_choice))[0]
+  lineups.filter(lineup => ours.all(at => lineup.has(at)))[0]
 }
 
 fn going_ahead(case: Case, lineup: [Size]) -> List<Production> {
@@ -314,6 +315,15 @@ test "a settlement matches the model when theaters limit what they can take" (se
   case = random_case(edit rng)
   requests = case.requests.map(request => with_random_limits(request, edit rng))
   licensed = case.licensed.map(license => with_random_limits(license, edit rng))
+  expect_as_modeled(Case { ..case, requests, licensed })
+}
+
+test "a settlement matches the model when some requests are our choice" (seed: u32) {
+  var rng = random.new(seed)
+  case = random_case(edit rng)
+  share = rng.float()
+  requests = case.requests.map(request => Production { ..request, our_choice: rng.chance(share) })
+  licensed = case.licensed.map(license => Production { ..license, our_choice: rng.chance(share) })
   expect_as_modeled(Case { ..case, requests, licensed })
 }
 

@@ -59,6 +59,7 @@ pub data Production {
   guarantee: Guarantee = 0,
   same_weekday: Bool = false,  // It can only move by whole weeks.
   same_billing: Bool = false,  // It can't take a lesser billing.
+  our_choice: Bool = false,    // As a request, it comes before any that aren't marked.
 } where runs.size > 0, keeps_own_premieres(runs)
 
 // Whether the other run plays on a day and in a place that this run reserves.

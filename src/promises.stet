@@ -149,6 +149,13 @@ pub spec fn is_possible(
     and lineup.all(a => lineup.all(b => a == b or can_coexist(requests[a], requests[b])))
 }
 
+// Whether `other` has every marked request that `lineup` has.
+pub spec fn keeps_choices(other: [Size], lineup: [Size], requests: [Production]) -> Bool {
+  every at, request in requests {
+    if request.our_choice and lineup.has(at) { other.has(at) }
+  }
+}
+
 pub spec fn guaranteed_cents(lineup: [Size], requests: [Production]) -> Int {
   range_list(0, requests.size)
     .sum(at => if lineup.has(at) { requests[at].guarantee.units } else { 0 })
@@ -169,6 +176,7 @@ pub spec fn differs_only_in_runs(a: Production, b: Production) -> Bool {
     and a.guarantee == b.guarantee
     and a.same_weekday == b.same_weekday
     and a.same_billing == b.same_billing
+    and a.our_choice == b.our_choice
     and a.runs.size == b.runs.size
 }
 

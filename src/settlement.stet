@@ -51,6 +51,13 @@ pub spec fn secured_cents(decision: Decision) -> Int {
   if has_its_dates(decision) { decision.request.guarantee.units } else { 0 }
 }
 
+// Whether the lineup has every marked request that has its dates.
+pub spec fn is_around_our_choices(other: [Size], decisions: [Decision]) -> Bool {
+  every at, decision in decisions {
+    if decision.request.our_choice and has_its_dates(decision) { other.has(at) }
+  }
+}
+
 pub spec fn going_ahead(case: Case, decisions: [Decision]) -> [Production] {
   case.licensed
     + decisions.filter(decision => has_its_dates(decision)).map(decision => decision.request)
@@ -128,10 +135,11 @@ pub fn settle(case: Case) -> Settlement {
     }
   }
 
-  // No other choice would guarantee more.
+  // No other way of settling the rest around our choices would guarantee more.
   claim if succeeds {
     every other: List<Size> {
-      if is_possible(other, case.requests, case.licensed, case.today) {
+      if is_possible(other, case.requests, case.licensed, case.today)
+          and is_around_our_choices(other, result.decisions) {
         guaranteed_cents(other, case.requests)
           <= result.decisions.sum(decision => secured_cents(decision))
       }
@@ -142,6 +150,7 @@ pub fn settle(case: Case) -> Settlement {
   claim if succeeds {
     every other: List<Size> {
       if is_possible(other, case.requests, case.licensed, case.today)
+          and is_around_our_choices(other, result.decisions)
           and guaranteed_cents(other, case.requests)
             == result.decisions.sum(decision => secured_cents(decision)) {
         granted_count(other, case.requests)

@@ -227,3 +227,45 @@ test "a place from another atlas is refused" {
   expect settle(with_right_in(:places([place]))) fails :foreign_place("Chicago")
   expect settle(with_right_in(other.around(place, 0))) fails :foreign_place("Chicago")
 }
+
+fn marked(request: Production) -> Production { Production { ..request, our_choice: true } }
+
+test "our choice beats any guarantee, even if it guarantees nothing" {
+  requests: List<Production> = [
+    staged_by("Rich", [run_in(:boston, 10, 20, :world)], Money.units(Int.max_value())),
+    marked(staged_by("Poor", [run_in(:chicago, 10, 20, :world)], 0)),
+  ]
+  case = Case { atlas: cities, today: 0, requests }
+  expect outcomes(case) == ["turned down", "offered"]
+  expect settle(case).total_guarantee() == 0
+}
+
+test "our choice waits for a holder, with its dates held" {
+  var case = contested()
+  case.requests[0].guarantee = 901
+  case.requests[1].our_choice = true
+  expect outcomes(case) == ["turned down", "held"]
+  expect outcomes(Case { ..case, today: 10 }) == ["turned down", "offered"]
+}
+
+test "a choice that's too late, or that a signed license rules out, displaces nobody" {
+  var case = Case { ..contested(), rights: [] }
+  case.requests[0].our_choice = true
+  neighbor = staged_by("Neighbor", [exclusive(run_in(:evanston, 90, 95), 10, days_before: 30)])
+  expect outcomes(case) == ["offered", "turned down"]
+  expect outcomes(Case { ..case, today: 51 }) == ["turned down", "offered"]
+  expect outcomes(Case { ..case, licensed: [neighbor] }) == ["turned down", "offered"]
+}
+
+test "choices that clash are settled between themselves, whatever the rest would guarantee" {
+  requests: List<Production> = [
+    marked(staged_by("First", [exclusive(run_in(:chicago, 10, 20, :world), 10)], 5)),
+    marked(staged_by("Second", [run_in(:boston, 10, 20, :world)], each(4, 5))),
+    staged_by("Near the first", [run_in(:evanston, 15, 20)], 1000),
+  ]
+  var case = Case { atlas: cities, today: 0, requests }
+  expect outcomes(case) == ["offered", "turned down", "turned down"]
+
+  case.requests[1].guarantee = 5.01
+  expect outcomes(case) == ["turned down", "offered", "offered"]
+}
