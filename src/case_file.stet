@@ -34,6 +34,7 @@ data RequestEntry {
   runs: List<RunEntry>,
   same_weekday: Bool = false,
   same_billing: Bool = false,
+  our_choice: Bool = false,
 }
 
 // A signed license is written as its request was, but needs no guarantee.
@@ -43,6 +44,7 @@ data LicenseEntry {
   runs: List<RunEntry>,
   same_weekday: Bool = false,
   same_billing: Bool = false,
+  our_choice: Bool = false,
 }
 
 data RunEntry {
@@ -103,12 +105,12 @@ fn CaseEntry.atlas(self) -> Atlas {
 }
 
 fn LicenseEntry.resolve(self, world: Atlas) -> Production {
-  LicenseEntry { theater, guarantee, runs, same_weekday, same_billing } = self
-  RequestEntry { theater, guarantee, runs, same_weekday, same_billing }.resolve(world)
+  LicenseEntry { theater, guarantee, runs, same_weekday, same_billing, our_choice } = self
+  RequestEntry { theater, guarantee, runs, same_weekday, same_billing, our_choice }.resolve(world)
 }
 
 fn RequestEntry.resolve(self, world: Atlas) -> Production {
-  RequestEntry { theater, guarantee, runs: entries, same_weekday, same_billing } = self
+  RequestEntry { theater, guarantee, runs: entries, same_weekday, same_billing, our_choice } = self
   if entries.is_empty() { fail invalid(theater, "a production needs at least one run") }
   if entries.first_where(run => run.closes < run.opens) is some(backward) {
     fail invalid(theater, "the run in {backward.place} closes before it opens")
@@ -123,7 +125,7 @@ fn RequestEntry.resolve(self, world: Atlas) -> Production {
     fail invalid(theater, "a premiere must open before the tour's other stops in its territory")
   }
 
-  Production { theater: Theater(theater), runs, guarantee, same_weekday, same_billing }
+  Production { theater: Theater(theater), runs, guarantee, same_weekday, same_billing, our_choice }
 }
 
 fn RunEntry.has_backward_period(self) -> Bool {

@@ -142,3 +142,16 @@ test "a free period that ends before it starts is refused, even in a signed lice
   expect problem(`"1969-12-31"`, `"1969-12-31"` + free)
     == "Past: a free period in Boston ends before it starts"
 }
+
+test "a request or a signed license can be marked as our choice" {
+  mark = each(false, true)
+  case = edited(`"runs"`, "\"our_choice\": {mark}, \"runs\"")
+  for production in case.requests + case.licensed { expect production.our_choice == mark }
+  expect not parse(sample, 0).requests[0].our_choice
+}
+
+test "a mark that isn't true or false is refused by name, even in a signed license" {
+  theater = each(`"Lake"`, `"Past"`)
+  mark = each(`"yes"`, `"true"`, "1", "null")
+  expect problem(theater, "{theater}, \"our_choice\": {mark}").contains("our_choice")
+}
