@@ -12,7 +12,10 @@ import ./signed { SignedClash }
 
 pub fn text(settled: Settlement, today: Day) -> Text {
   var offers = "", pending = "", turned_down = ""
-  for rank, offer in settled.offers() { offers.add("  {rank + 1}. {production_lines(offer)}") }
+  for rank, offer in settled.offers() {
+    offers.add("  {rank + 1}. {production_lines(offer)}")
+    if offer.our_choice { offers.add("    Our choice.\n") }
+  }
 
   for decision in settled.decisions {
     request = production_lines(decision.request)
