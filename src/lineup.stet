@@ -1,8 +1,11 @@
 // Chooses which requests get their dates.
+part proofs/lineup
+
 import ./clashes { are_compatible, fits }
 import ./productions { Day, Production }
 import ./promises {
-  can_coexist, can_join, granted_count, guaranteed_cents, is_possible, keeps_choices,
+  are_all_marked, can_coexist, can_join, granted_count, guaranteed_cents, is_possible,
+  keeps_choices, marked_cents,
 }
 import ./search { Candidate }
 
@@ -31,24 +34,78 @@ pub fn choose(requests: [Production], licensed: [Production], today: Day) -> Lis
     }
   }
 
-  eligible = positions(requests).filter(at => fits(requests[at], licensed, today))
-  candidates = List.filled_by(requests.size, at => candidate(requests, at))
-  prove every at in 0..requests.size { eligible.has(at) == can_join(requests[at], licensed, today) }
-
-  prove every lineup: List<Size> {
-    if is_possible(lineup, requests, licensed, today) {
-      search.has_no_rivals(candidates, lineup)
-        and guaranteed_cents(lineup, requests) == search.worth_among(candidates, eligible, lineup)
-        and granted_count(lineup, requests) == search.count_among(candidates, eligible, lineup)
+  claim every at, request in requests {
+    if request.our_choice and not result.has(at) and can_join(request, licensed, today) {
+      result.any(
+        winner => requests[winner].our_choice and not can_coexist(request, requests[winner])
+      )
     }
   }
 
-  ours = search.best_set(candidates, eligible.filter(at => requests[at].our_choice))
-  displaced = Set.of(ours.flat_map(at => candidates[at].rivals))
+  claim every other: List<Size> {
+    if is_possible(other, requests, licensed, today) and are_all_marked(other, requests) {
+      guaranteed_cents(other, requests) <= marked_cents(result, requests)
+    }
+  }
+
+  eligible = positions(requests).filter(at => fits(requests[at], licensed, today))
+  candidates = List.filled_by(requests.size, at => candidate(requests, at))
+  prove every at in 0..requests.size { eligible.has(at) == can_join(requests[at], licensed, today) }
+  prove stand_for(candidates, requests)
+
+  marked = eligible.filter(at => requests[at].our_choice)
+  ours = search.best_set(candidates, marked)
 
   // Ours are still open and have no rivals left, so the best set has them all.
-  open = eligible.filter(at => not displaced.has(at))
-  search.best_set(candidates, open)
+  open = search.left_open(candidates, eligible, ours)
+  chosen = search.best_set(candidates, open)
+  prove every at in ours { open.has(at) and chosen.has(at) }
+  prove every at, request in requests {
+    marked.has(at) == (request.our_choice and eligible.has(at))
+  }
+
+  prove every at, request in requests { ours.has(at) == (request.our_choice and chosen.has(at)) }
+  prove every at in eligible {
+    if not chosen.has(at) {
+      chosen.any(winner => search.are_rivals(candidates, at, winner))
+    }
+  }
+
+  proof rivals_clash(candidates, requests, chosen)
+  proof rivals_clash(candidates, requests, ours)
+  prove every at, request in requests {
+    if request.our_choice and not chosen.has(at) and can_join(request, licensed, today) {
+      ours.any(winner => not can_coexist(request, requests[winner]))
+    }
+  } by {
+    prove marked.has(at) and not ours.has(at)
+  }
+
+  prove every at in ours { requests[at].our_choice and chosen.has(at) }
+  proof possible_has_no_rivals(candidates, requests, licensed, today)
+  proof measured_alike(candidates, requests, marked, ours)
+  prove marked_cents(chosen, requests) == guaranteed_cents(ours, requests)
+  prove every lineup: List<Size> {
+    if is_possible(lineup, requests, licensed, today) and are_all_marked(lineup, requests) {
+      guaranteed_cents(lineup, requests) == search.worth_among(candidates, marked, lineup)
+    }
+  } by {
+    measured_alike(candidates, requests, marked, lineup)
+  }
+
+  prove every lineup: List<Size> {
+    if is_possible(lineup, requests, licensed, today) and keeps_choices(lineup, chosen, requests) {
+      guaranteed_cents(lineup, requests) == search.worth_among(candidates, open, lineup)
+        and granted_count(lineup, requests) == search.count_among(candidates, open, lineup)
+    }
+  } by {
+    prove every at in ours { lineup.has(at) }
+    prove every at in lineup { eligible.has(at) }
+    prove search.has_no_rivals(candidates, lineup)
+    measured_alike(candidates, requests, open, lineup)
+  }
+
+  chosen
 }
 
 fn candidate(requests: [Production], at: Size) -> Candidate {

@@ -149,6 +149,10 @@ pub spec fn is_possible(
     and lineup.all(a => lineup.all(b => a == b or can_coexist(requests[a], requests[b])))
 }
 
+pub spec fn are_all_marked(lineup: [Size], requests: [Production]) -> Bool {
+  lineup.all(at => at < requests.size and requests[at].our_choice)
+}
+
 // Whether `other` has every marked request that `lineup` has.
 pub spec fn keeps_choices(other: [Size], lineup: [Size], requests: [Production]) -> Bool {
   every at, request in requests {
@@ -159,6 +163,14 @@ pub spec fn keeps_choices(other: [Size], lineup: [Size], requests: [Production])
 pub spec fn guaranteed_cents(lineup: [Size], requests: [Production]) -> Int {
   range_list(0, requests.size)
     .sum(at => if lineup.has(at) { requests[at].guarantee.units } else { 0 })
+}
+
+pub spec fn marked_cents(lineup: [Size], requests: [Production]) -> Int {
+  range_list(0, requests.size).sum(at => if lineup.has(at) and requests[at].our_choice {
+    requests[at].guarantee.units
+  } else {
+    0
+  })
 }
 
 pub spec fn granted_count(lineup: [Size], requests: [Production]) -> Int {

@@ -86,6 +86,29 @@ pub fn best_set(candidates: [Candidate], eligible: [Size]) -> List<Size> {
   search.best_among(eligible).members
 }
 
+// Returns the open candidates that aren't a rival of any of the members.
+pub fn left_open(candidates: [Candidate], open: [Size], members: [Size]) -> List<Size> {
+  proved require every at in members { at < candidates.size }
+  claim every at in result {
+    open.has(at) and members.all(member => not are_rivals(candidates, member, at))
+  }
+
+  claim every at in open {
+    result.has(at) or members.any(member => are_rivals(candidates, member, at))
+  }
+
+  var displaced = Set<Size>()
+  for done, member in members {
+    invariant every at in open {
+      displaced.has(at) == members[..done].any(earlier => are_rivals(candidates, earlier, at))
+    }
+
+    displaced.extend(candidates[member].rivals)
+  }
+
+  open.filter(at => not displaced.has(at))
+}
+
 fn Choice.beats(self, other: Choice) -> Bool {
   if @worth != other.worth { return @worth > other.worth }
   if @members.size != other.members.size { return @members.size > other.members.size }

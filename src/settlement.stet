@@ -5,8 +5,8 @@ import ./counteroffers { Counteroffer, Turn }
 import ./lineup
 import ./productions { Day, Money, Production, Run }
 import ./promises {
-  can_coexist, can_join, granted_count, guaranteed_cents, is_on_atlas, is_possible, is_true_to,
-  is_within_two_legs, lies_in, must_ask_first, trespasses,
+  are_all_marked, can_coexist, can_join, granted_count, guaranteed_cents, is_on_atlas, is_possible,
+  is_true_to, is_within_two_legs, lies_in, marked_cents, must_ask_first, trespasses,
 }
 import ./refusals { Booking, Refusal, has_sound_advice, has_true_reasons }
 import ./rights { Right }
@@ -51,7 +51,11 @@ pub spec fn secured_cents(decision: Decision) -> Int {
   if has_its_dates(decision) { decision.request.guarantee.units } else { 0 }
 }
 
-// Whether the lineup has every marked request that has its dates.
+pub spec fn secured_by_choice(decision: Decision) -> Int {
+  if decision.request.our_choice { secured_cents(decision) } else { 0 }
+}
+
+// Whether `other` has every marked request that has its dates.
 pub spec fn is_around_our_choices(other: [Size], decisions: [Decision]) -> Bool {
   every at, decision in decisions {
     if decision.request.our_choice and has_its_dates(decision) { other.has(at) }
@@ -131,6 +135,30 @@ pub fn settle(case: Case) -> Settlement {
     every i, a in result.decisions {
       every j, b in result.decisions {
         if i != j and has_its_dates(a) and has_its_dates(b) { can_coexist(a.request, b.request) }
+      }
+    }
+  }
+
+  // Only a past opening, a signed license or another of our choices keeps one from its dates.
+  claim if succeeds {
+    every decision in result.decisions {
+      if decision.request.our_choice and can_join(decision.request, case.licensed, case.today) {
+        has_its_dates(decision) or any rival in result.decisions {
+          rival.request.our_choice
+            and has_its_dates(rival)
+            and not can_coexist(decision.request, rival.request)
+        }
+      }
+    }
+  }
+
+  // If our choices clash, no other set of them would guarantee more than those that go ahead.
+  claim if succeeds {
+    every other: List<Size> {
+      if is_possible(other, case.requests, case.licensed, case.today)
+          and are_all_marked(other, case.requests) {
+        guaranteed_cents(other, case.requests)
+          <= result.decisions.sum(decision => secured_by_choice(decision))
       }
     }
   }
@@ -218,6 +246,9 @@ pub fn settle(case: Case) -> Settlement {
 
   prove decisions.sum(decision => secured_cents(decision))
     == guaranteed_cents(chosen, case.requests)
+
+  prove decisions.sum(decision => secured_by_choice(decision))
+    == marked_cents(chosen, case.requests)
 
   prove decisions.count(decision => has_its_dates(decision)) == granted_count(chosen, case.requests)
 
