@@ -59,12 +59,16 @@ pub fn choose(requests: [Production], licensed: [Production], today: Day) -> Lis
   // Ours are still open and have no rivals left, so the best set has them all.
   open = search.left_open(candidates, eligible, ours)
   chosen = search.best_set(candidates, open)
+
+  // The marked requests that are chosen are just ours.
   prove every at in ours { open.has(at) and chosen.has(at) }
   prove every at, request in requests {
     marked.has(at) == (request.our_choice and eligible.has(at))
   }
 
   prove every at, request in requests { ours.has(at) == (request.our_choice and chosen.has(at)) }
+
+  // Each loser clashes with a winner, and a marked one clashes with one of ours.
   prove every at in eligible {
     if not chosen.has(at) {
       chosen.any(winner => search.are_rivals(candidates, at, winner))
@@ -82,6 +86,8 @@ pub fn choose(requests: [Production], licensed: [Production], today: Day) -> Lis
   }
 
   prove every at in ours { requests[at].our_choice and chosen.has(at) }
+
+  // The first search weighed every lineup of marked requests.
   proof possible_has_no_rivals(candidates, requests, licensed, today)
   proof measured_alike(candidates, requests, marked, ours)
   prove marked_cents(chosen, requests) == guaranteed_cents(ours, requests)
@@ -93,6 +99,7 @@ pub fn choose(requests: [Production], licensed: [Production], today: Day) -> Lis
     measured_alike(candidates, requests, marked, lineup)
   }
 
+  // The second weighed every lineup that keeps ours.
   prove every lineup: List<Size> {
     if is_possible(lineup, requests, licensed, today) and keeps_choices(lineup, chosen, requests) {
       guaranteed_cents(lineup, requests) == search.worth_among(candidates, open, lineup)

@@ -98,13 +98,7 @@ pub fn left_open(candidates: [Candidate], open: [Size], members: [Size]) -> List
   }
 
   var displaced = Set<Size>()
-  for done, member in members {
-    invariant every at in open {
-      displaced.has(at) == members[..done].any(earlier => are_rivals(candidates, earlier, at))
-    }
-
-    displaced.extend(candidates[member].rivals)
-  }
+  for member in members { displaced.extend(candidates[member].rivals) }
 
   open.filter(at => not displaced.has(at))
 }

@@ -543,6 +543,22 @@ pub proof fn no_offer_is_shown_to_trespass(case: Case) {
     }
   }
 
+  prove every request: Production {
+    every rival: Production {
+      if is_on_atlas(request, case.atlas)
+          and is_on_atlas(rival, case.atlas)
+          and can_coexist(request, rival)
+          and rival.theater.key != request.theater.key {
+        every ours in request.runs {
+          every theirs in rival.runs {
+            not is_shown_to_trespass(ours, theirs, case.atlas)
+              and not is_shown_to_trespass(theirs, ours, case.atlas)
+          }
+        }
+      }
+    }
+  }
+
   prove if settle(case) returns settled {
     every rival in going_ahead(case, settled.decisions) { is_on_atlas(rival, case.atlas) }
   }
