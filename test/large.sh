@@ -28,6 +28,17 @@ grep -qxF 'Licenses to offer, guaranteeing 151.00 in all' report
 [ "$(grep -c 'Nearest workable dates' report)" = 150 ]
 [ "$(grep -c 'Send now' report)" = 150 ]
 
+# Marks the tours whose numbers end in one of the digits $1. Then $2 are offered, all of them marked.
+offers_choices() {
+  tours 301 1 | sed "s/\"Tour [0-9]*[$1]\",/& \"our_choice\": true,/g" > case.json
+  "$PROGRAM" case.json --today 2030-01-01 > report
+  grep -qxF "Licenses to offer, guaranteeing $2.00 in all" report
+  [ "$(grep -cxF '    Our choice.' report)" = "$2" ]
+}
+
+offers_choices 13579 150
+offers_choices 0123456789 151
+
 tours 9 50 | "$PROGRAM" - --today 2030-01-01 > report
 grep -qxF 'Licenses to offer, guaranteeing 5.00 in all' report
 [ "$(grep -c 'Nearest workable dates' report)" = 4 ]
