@@ -2,7 +2,7 @@
 
 Settles theaters' competing requests to stage a new play. Give it the proposed runs, the distances between their places, and any signed licenses and rights of first refusal. It returns:
 
-- **the licenses to offer,** from the compatible set with the largest total guarantee, ranked by guarantee
+- **the licenses to offer,** from the compatible set with the largest total guarantee that your own choices leave possible, ranked by guarantee
 - **the holders to ask first,** and the requests that are pending until they answer
 - **the nearest workable dates** for those turned down, with what's in their way, and the lesser billing that's left if their premiere is gone
 - **counteroffers that can be sent together,** for the requests that are neither offered nor held
@@ -30,7 +30,7 @@ Each suggestion works beside what's licensed, offered and held, but two suggesti
 | `places` | Place names, by country and then by region. These are the territories of national and regional premieres. |
 | `distances`? | Entries such as `["Chicago", "Evanston", 14]`, in whole miles or any other one unit. |
 | `unlisted_farther_than`? | Your word that all other pairs of places are more than this far apart (0 if left out). A larger radius needs the distance from its center to every place. |
-| `requests` | Each has a `theater`, a `guarantee` and `runs`, one for each stop, and `same_weekday`? and `same_billing`?. All guarantees are in one currency. |
+| `requests` | Each has a `theater`, a `guarantee` and `runs`, one for each stop, and `our_choice`?, `same_weekday`? and `same_billing`?. All guarantees are in one currency. |
 | `licensed`? | Signed productions, including past ones, in the same form. They need no `guarantee`. |
 | `rights`? | Each has a `holder`, a `territory`, `expires`? (its last day) and `declined`?. |
 
@@ -39,6 +39,14 @@ A case is refused if a place has no listed distance from a radius's center, but 
 A theater is known only by its name, so give namesakes different ones, such as "Civic Theatre, Akron".
 
 A run has a `place`, the days that it `opens` and `closes`, a `premiere`? (`"world"`, `"national"` or `"regional"`) and `exclusive`?, which has a `radius`, `days_before`? and `days_after`?.
+
+Mark any number of requests with `"our_choice": true` to have them offered as they were asked for, whatever they guarantee. The rest are settled around them, and each marked offer ends with "Our choice." On a signed license the mark has no effect. **A mark never breaks a promise:**
+
+- A choice that a right blocks is pending, like any other request. Its dates are held if it would otherwise be offered.
+- A choice doesn't get its dates if it opens in the past or clashes with a signed license.
+- If choices clash with each other, the compatible set of them with the largest total guarantee goes ahead, whatever the unmarked requests would add.
+
+A choice that doesn't get its dates has its reasons, suggestions and counteroffer in the usual way.
 
 Three optional fields say what a theater can take. They limit its suggestions and its counteroffer, and never change which requests are offered, pending or turned down.
 
@@ -54,7 +62,7 @@ In your own project, run `stet add DIR plays/stagings`, where DIR is this folder
 
 Build places with an `Atlas`, put it in a `Case` with the `Production`s and `Right`s, and call `stagings.settle`. It reads no files and no clock. [examples/two_theaters.stet](examples/two_theaters.stet) is a whole program that does so. `parse_case` reads a `Case` from JSON, and `report_text` words the answer. A `Settlement` has a `Decision` for each request, and a `SignedClash` for each signed license that clashes with one listed before it.
 
-A `Run`'s `free` is a list of `Period`s, and a `Production` has `same_weekday` and `same_billing`. `Settlement.counteroffers` has a `Counteroffer` for each turn, with its `terms` (none if no dates are left), the rights that it `waits_for`, and the earlier counteroffers that it `makes_way_for`. Ask `can_be_sent()` before you send one. `counteroffer_total()` adds up those that can be.
+A `Run`'s `free` is a list of `Period`s, and a `Production` has `our_choice`, `same_weekday` and `same_billing`. `Settlement.counteroffers` has a `Counteroffer` for each turn, with its `terms` (none if no dates are left), the rights that it `waits_for`, and the earlier counteroffers that it `makes_way_for`. Ask `can_be_sent()` before you send one. `counteroffer_total()` adds up those that can be.
 
 `settle` fails with an `AtlasError` if the case doesn't agree with its atlas: a place comes from another atlas, a country or a region has no place in it, or an area from `Atlas.around` has been outdated by a place or a distance that was added later. To mend the last, take the area again. `Atlas.around` fails if its radius needs a distance that's missing, and so does `settle` if the radius has come to need one since. `Atlas.add_distance` also fails for a place from another atlas.
 
@@ -69,7 +77,8 @@ These are proved of the library's answer. src/promises.stet defines the terms, a
 - Every request gets one decision, and no offer opens in the past.
 - A request is only turned down if it opens in the past or clashes with something that's licensed, offered or held, even if it guarantees nothing.
 - A refusal names every production that's in the way and no other, says rightly whether each is licensed, offered or held, and gives at least one reason for each. Every reason is true.
-- No compatible set of requests guarantees more than those that are offered or held, or as much with more requests. Offers are ranked by guarantee, and the total is theirs alone.
+- A marked request is offered or held, unless it opens in the past, or clashes with a signed license or with another marked request that's offered or held. No compatible set of marked requests guarantees more than the marked ones that are offered or held.
+- No compatible set of requests that includes those marked ones guarantees more than all that are offered or held, or as much with more requests. If none is marked, that covers every compatible set. Offers are ranked by guarantee, and the total is theirs alone.
 - No suggestion or counteroffer has a day, a weekday or a billing that the theater has ruled out. Below, dates and billings only "work" if the theater can take them.
 - The nearest dates work, and no smaller move of the whole request does, nor an equal move to later dates. If it finds none, no move would work.
 - A suggestion with a lesser billing works, changes only the request's dates and billings, and raises no billing. It's on the nearest dates that any lesser billing allows, and it's made exactly when those are nearer than any on the requested terms.
@@ -90,7 +99,7 @@ src/atlas.stet proves that an atlas has one spelling for each name, and only hol
 
 **Only tested.** These have tests and no proof:
 
-- the remaining ties: between sets of the same total and size, equal offers, turns with equal guarantees, and equally near dates for a suggestion with a lesser billing
+- the remaining ties: between sets of the same total and size, sets of clashing choices with the same total, equal offers, turns with equal guarantees, and equally near dates for a suggestion with a lesser billing
 - that a refusal lists every clash with a rival, and not just one
 - which place is named when several distances are missing
 - that each stop of a suggestion with a lesser billing gets the best one that's left
