@@ -68,44 +68,73 @@ A `Run`'s `free` is a list of `Period`s, and a `Production` has `our_choice`, `s
 
 ## What's proved, and what's tested
 
-These are proved of the library's answer. src/promises.stet defines the terms, and the claims are in src/settlement.stet.
+These are proved of the library's answer. A request is *held* if it's pending and its dates are kept for it. A production is *going ahead* if it's signed, offered or held. Two productions *clash* if one breaks the other's exclusivity or premiere, or if they book one theater twice for the same place and day.
 
-- No offered or held run falls inside the exclusive area and dates of another theater that's licensed, offered or held, and none of theirs falls inside its own.
-- No offered or held production opens on or before another's premiere within that premiere's territory, or loses its own that way. So it's never promised a premiere that another has.
-- A request is pending exactly when another theater's right of first refusal is in force, and its territory has a place where the request would play or be exclusive. So no offer shuts a holder out of its territory by a run or an exclusivity. A premiere that's billed elsewhere can still be in its way.
+**Exclusivities and premieres**
+
+- No offered or held run falls inside the exclusive area and dates of another theater's production that's going ahead. Its own exclusivity is kept in the same way.
+- No offered or held run opens on or before a premiere that's going ahead, within that premiere's territory. Its own premiere is kept in the same way, so it's never promised one that another has.
+- Every clash between two signed licenses is reported, and none that isn't real. Each comes under the license that's listed later, in listed order.
+
+**Rights of first refusal**
+
+- A request is pending exactly when it would play, or be exclusive, at a place where another theater's right is in force. A premiere that's billed elsewhere isn't blocked, though it can be in the holder's way.
 - The holders to ask are exactly those whose rights block a request. Each such right is listed once, with just the requests that it blocks.
+
+**Who gets their dates**
+
 - Every request gets one decision, and no offer opens in the past.
-- A request is only turned down if it opens in the past or clashes with something that's licensed, offered or held, even if it guarantees nothing.
-- A refusal names every production that's in the way and no other, says rightly whether each is licensed, offered or held, and gives at least one reason for each. Every reason is true.
-- A marked request is offered or held, unless it opens in the past, or clashes with a signed license or with another marked request that's offered or held. No compatible set of marked requests guarantees more than the marked ones that are offered or held.
-- No compatible set of requests that includes those marked ones guarantees more than all that are offered or held, or as much with more requests. If none is marked, that covers every compatible set. Offers are ranked by guarantee, and the total is theirs alone.
-- No suggestion or counteroffer has a day, a weekday or a billing that the theater has ruled out. Below, dates and billings only "work" if the theater can take them.
-- The nearest dates work, and no smaller move of the whole request does, nor an equal move to later dates. If it finds none, no move would work.
-- A suggestion with a lesser billing works, changes only the request's dates and billings, and raises no billing. It's on the nearest dates that any lesser billing allows, and it's made exactly when those are nearer than any on the requested terms.
-- Each request that's neither offered nor held gets one turn at a counteroffer, largest guarantee first.
-- No counteroffer opens in the past, or clashes with another or with anything that's licensed, offered or held. It changes only the request's dates and billings, and raises no billing.
-- Each counteroffer is the best that's left in its turn. It has the nearest dates that work with the requested billing. If there are none, it has the nearest that work with a lesser one, and each stop has the best billing that's left. Later dates win a tie, and there's only no counteroffer if nothing works.
-- A counteroffer waits for exactly the rights that block its request. The total counts just those that have dates and wait for none.
-- Each signed license that clashes with one listed before it is returned once, in listed order, with every clash that it has with those earlier ones and none that isn't real.
-- A territory's country or region covers its places however either name is capitalized. A radius covers exactly the places that the case's atlas lists as within it, and a radius is refused exactly when it needs a missing distance: one that `unlisted_farther_than` doesn't vouch for, or that two listed distances put within it.
-- No offered or held run falls inside the exclusive radius and dates of another theater that's licensed, offered or held, where the listed distance shows it to be inside, or where there's none and two listed distances do.
-- `settle` fails exactly when the case doesn't agree with its atlas.
+- A request is only turned down if it opens in the past or clashes with something that's going ahead, even if it guarantees nothing.
+- A marked request is offered or held, unless it opens in the past, or clashes with a signed license or with another marked request that's going ahead. If marked requests clash, no workable set of them guarantees more than those that go ahead.
+- No other way of settling the rest around those choices guarantees more, or as much with more requests. Held requests count here as if they were offered.
+- Offers are ranked by guarantee. Their total leaves out held requests, so it can be less than other offers would have brought.
+- A refusal names every production that's in the way and no other. It says rightly whether each is signed, offered or held, and gives at least one reason for each. Every reason is true.
 
-src/atlas.stet proves that an atlas has one spelling for each name, and only holds distances between its own places. A distance holds both ways, and isn't changed or lost when a place or another distance is added.
+**Suggestions**
 
-**Where the proofs stop.** They start at a `Case` and end at a `Settlement`, and cover calls that return, so they don't rule out a panic or a search that takes too long. They rely on Stet's `unicode.name_key` to say which names match, and take the distances, `unlisted_farther_than` and any hand-written list of places as true.
+Dates *work* if they aren't in the past, clash with nothing that's going ahead, and are ones that the theater can take. A pending request still has to wait for its holders. A tour's stops all move together.
+
+- No suggestion or counteroffer has a day, a weekday or a billing that the theater has ruled out.
+- The suggested dates are the nearest that work, and later ones win a tie. If none are suggested, none would work.
+- A lesser billing is suggested exactly when it allows nearer dates than the requested billing does, or the only ones. Its dates are the nearest that work with any lesser billing. No billing is raised, and no other term changes.
+
+**Counteroffers**
+
+- Each request that's neither offered nor held gets one turn, largest guarantee first. A mark counts for nothing here, so an unmarked request can take the last dates that your choice could have had.
+- No counteroffer opens in the past, or clashes with another or with anything that's going ahead. It changes only dates and billings, and raises no billing.
+- Each is the best that's left in its turn: the nearest dates that work with the requested billing, or else the nearest with a lesser one, where each stop has the best billing that's left. Later dates win a tie. A request only goes without if nothing works.
+- A counteroffer waits for exactly the rights that block its request. The total counts just those that have dates and wait for nobody.
+
+**Places and distances**
+
+- A radius covers exactly the places whose listed distance is within it. It's refused exactly when it needs a missing distance: one that `unlisted_farther_than` doesn't vouch for, or that two listed distances put within it.
+- So no offered or held run breaks an exclusive radius that the listed distance shows it to be inside. If that distance is missing, two listed ones that show it count too.
+- A distance holds both ways, joins two of the atlas's own places, and isn't changed or lost when more is added.
+- An atlas has one spelling for each name. A country or a region covers its places however it's capitalized.
+- `settle` fails exactly when the case doesn't agree with its atlas, as "The library" describes.
+
+The claims are in src/settlement.stet and src/atlas.stet, and src/promises.stet defines their terms.
+
+**Where the proofs stop.**
+
+- They start at a `Case` and end at a `Settlement`, and don't rule out a panic or a search that takes too long.
+- They take your places, distances and `unlisted_farther_than` as true. A wrong or forgotten distance can still break an exclusivity or get past a right.
+- They only know the places that you list. If an exclusive radius overlaps a holder's territory where you've listed no place, the holder isn't asked.
+- They rely on Stet's `unicode.name_key` to say which names match.
 
 **Checked at run time.** Whenever one is made, a run mustn't close before it opens, a free period mustn't end before it starts, a production needs a run and mustn't destroy its own premiere, and a case's guarantees mustn't be too large to add up. The library panics otherwise, and the command refuses the file.
 
 **Only tested.** These have tests and no proof:
 
+- that a place is no distance from itself, so that a radius always covers its own center
 - the remaining ties: between sets of the same total and size, sets of clashing choices with the same total, equal offers, turns with equal guarantees, and equally near dates for a suggestion with a lesser billing
 - that a refusal lists every clash with a rival, and not just one
 - which place is named when several distances are missing
 - that each stop of a suggestion with a lesser billing gets the best one that's left
 - whom a counteroffer makes way for
+- that `can_be_sent()`, and so "Send now", is only for a counteroffer that has dates and waits for nobody
 - reading the file, finding the local date, wording the report and the exit codes
 
 src/model.tests also compares whole settlements with a model that tries every set of requests and every day.
 
-The search is exact and has no limit, so it can take exponential time. Nine theaters are settled at once. In generated cases, 150 single runs or 80 tours took under a second, but 100 four-stop tours in one season took 30 seconds and over 600 MB. The length of a free period costs nothing, but their number does: 150 runs with 1,000 periods each took up to 0.4 seconds and 300 MB. Signed licenses are compared pair by pair, so 2,000 took under 0.1 seconds and 20,000 about 4.
+The search is exact and has no limit, so it can take exponential time. Nine theaters are settled at once. In generated cases, 100 single runs or 80 tours took under a second. In one crowded season, 150 single runs took up to 23 seconds, 200 took two minutes and 2.6 GB, and 100 four-stop tours took 30 seconds and over 600 MB. The length of a free period costs nothing, but their number does: 150 runs with 1,000 periods each took up to 0.4 seconds and 300 MB. Signed licenses are compared pair by pair, so 2,000 took under 0.1 seconds and 20,000 about 4.
