@@ -39,3 +39,43 @@ print(json.dumps({"places": {"US": {"R": [f"P{i}" for i in range(60)]}}, "reques
     "distances": [[f"P{i}", f"P{j}", round(math.dist(towns[i], towns[j]))]
                   for i in range(60) for j in range(i)]}))
 ```
+
+## 2027-01-08, second review, at 636574b
+
+**One bug, of speed.** I found no wrong answer and no panic.
+
+### Bug: 150 single runs can take 47 seconds, where the owner asked for under one
+**Input,** with `--today 2027-01-08`:
+- A crowded season: the script above, with `Random(2)`, 350 for both 400s, `range(150)` for `range(200)` and `randrange(240)` for `randrange(300)`.
+- One town, with a request for each weekend: the script below. No request has more than 12 rivals.
+
+**Right answer.** Offers of 584,500.00 and of 22,000.00, each in under a second. The counteroffers ticket (`git show 23bb97b:TICKET.md`) says "150 single runs should still take under a second, however long their free periods are." An exact solver in Python found the first total in 0.13 s, and the second is every seventh weekend.
+
+**What it did.** Both totals are right, but the season took 47 s and 1.1 GB, and the weekends 11 s and 300 MB. 200 weekends took 74 s and 1.9 GB.
+
+This is the slowness of 9 above, which wasn't weighed against that ticket. README.md and NOTES.md leave its target out. They say that the search has no limit, as an earlier ticket decided, but I count it because the owner has since named this size and time.
+
+```python
+import datetime, json
+day = lambda n: str(datetime.date(2027, 9, 3) + datetime.timedelta(n))
+print(json.dumps({"places": {"US": {"Midwest": ["Chicago"]}}, "requests": [
+    {"theater": f"T{i}", "guarantee": 1000, "runs": [{
+        "place": "Chicago", "opens": day(7 * i), "closes": day(7 * i + 2),
+        "exclusive": {"radius": 10, "days_after": 45}}]} for i in range(150)]}))
+```
+
+### What else I tried
+- Whole negotiations. In 1,500 random cases of 9 to 25 requests, I signed the offers and "Send now" counteroffers one at a time, in random order, and ran it again after each. None of the 17,199 signings changed another offer, hold or counteroffer, or made signed licenses clash. Declining the rights offered just what had been held, an expired right acted as a declined one, and marking winners changed no outcome.
+- About 35 odd forms of the file: nulls, misshapen territories and billings, money as text, a byte-order mark and other encodings. Also runs that close in 9999, and holders who block each other.
+- Other kinds of size: every distance among 1,000 towns, 5,000 signed licenses, 2,000 rights, and nine theaters with 30 sets of dates each. Each took under 2 s. See also 15 below.
+- I only ran the command, and didn't call the library from another project.
+
+### For the owner to decide
+README.md or NOTES.md allows each of these, and I saw each happen. The numbers go on from the first review's.
+
+10. **When one theater drops out, a premiere that's already on offer can be offered again.** Send the example's offers. Cream City says no, so delete it and run again. Lakefront is now offered the world premiere that Elm City was sent, and Elm City is turned down. Marking Elm City keeps its offer, but README.md doesn't say what to do about offers that are sent and not yet signed.
+11. **A request that may never be released can take a premiere from one that's ready.** Hudson's right in New York lasts through 2028. Bowery (25,000, New York, October 1 to 31, 2027) and Lakefront (18,000, Chicago, September 10 to October 17) both want the world premiere. Bowery is held, though it opens 15 months before the right ends, and Lakefront gets "Send now: 22 days later, with a lesser billing." Should a counteroffer wait when only a pending request is in its way?
+12. **One "no" ends a right for every request.** Once Hudson's right is marked `declined` for Bowery, another theater's New York run a year later is offered without asking, though the right hasn't expired. Should a holder decline one request at a time?
+13. **A counteroffer can put one company in two places at once.** A company asks separately for Chicago, October 1 to 10, and London, October 11 to 20. A signed exclusivity covers the Chicago days. London is offered, and Chicago gets "Send now" for October 11 to 20.
+14. **A signed tour that destroyed its own premiere stops the whole report.** List under `licensed` a 2026 tour that played Boise and then billed Seattle as a regional premiere. The case is refused until its record is altered, where the same clash between two licenses is only a warning.
+15. **A long list of places is slow, even if none is used.** Adding 18,600 towns in 3,100 regions to the example makes it take 4 s. With 40,000 in 4,000 regions it takes 11 s, or 35 s if their names have accents.
