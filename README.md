@@ -17,7 +17,9 @@ It's a Stet library, with a small command that drives it.
 
 That prints [examples/nine-theaters.txt](examples/nine-theaters.txt). Without `--today` it uses the local date, and `-` reads standard input. It exits with 1 for a mistake in the case, 2 for a wrong option or an unreadable file, and 3 if output was lost.
 
-Nothing is saved. When an offer is signed, move it from `requests` to `licensed`. When a holder says no, mark the right `"declined": true`. When a holder takes it up, add that production to `licensed` and remove the right. Then run it again. If that production breaks a promise that you've already signed, the report begins with "Signed licenses that clash".
+Nothing is saved, and the program can't know what you've sent. So keep to one rule: **as soon as you send an offer or a counteroffer, move it from `requests` to `licensed`, with the terms that you sent.** Remove it if the theater says no. Whatever is left in `requests` may go to a rival the next time you run it, even if it was offered or held before. The program treats all of `licensed` as signed, and so does the rest of this page.
+
+When a holder says no, mark the right `"declined": true`. When a holder takes it up, add that production to `licensed` and remove the right. Then run it again. If that production breaks a promise that you've already made, the report begins with "Signed licenses that clash".
 
 Each suggestion works beside what's licensed, offered and held, but two suggestions may clash with each other. Counteroffers never do. They're in the report's last section, where each request takes its turn by guarantee and gets the best that's left: the nearest dates with its own billing, however far off, or else the nearest with a lesser one. Send those marked "Send now". One that waits for a holder keeps its dates, but isn't in the total.
 
@@ -31,7 +33,7 @@ Each suggestion works beside what's licensed, offered and held, but two suggesti
 | `distances`? | Entries such as `["Chicago", "Evanston", 14]`, in whole miles or any other one unit. |
 | `unlisted_farther_than`? | Your word that all other pairs of places are more than this far apart (0 if left out). A larger radius needs the distance from its center to every place. |
 | `requests` | Each has a `theater`, a `guarantee` and `runs`, one for each stop, and `our_choice`?, `same_weekday`? and `same_billing`?. All guarantees are in one currency. |
-| `licensed`? | Signed productions, including past ones, in the same form. They need no `guarantee`. |
+| `licensed`? | Productions that are signed, including past ones, and offers that you've sent, in the same form. They need no `guarantee`. |
 | `rights`? | Each has a `holder`, a `territory`, `expires`? (its last day) and `declined`?. |
 
 A case is refused if a place has no listed distance from a radius's center, but two listed distances through a third place add up to that radius or less. For a radius up to `unlisted_farther_than`, **that's the only forgotten distance that's caught.** Any other pair that's left out counts as far, even if three or more distances in a row show that it's near. A listed distance is always taken as given, even if two others add up to less.

@@ -631,3 +631,37 @@ test "two of our choices aren't both offered the world premiere" with scenarios 
       == report_choosing(["Lakefront Rep"])
   })
 }
+
+// The example's request from the theater whose name begins with these words.
+fn request_from(theater: Str) -> Text {
+  start = "\{\"theater\": \"{theater}"
+  rest = example_text.cut_text(start).1 else panic("the example has no such theater")
+  start + rest.cut_text("]}").0 + "]}"
+}
+
+// The example's map and right, with just these of its theaters licensed, and just these asking.
+fn example_with(licensed: [Str], requests: [Str]) -> Text {
+  signed = licensed.map(request_from).join(",")
+  asking = requests.map(request_from).join(",")
+  on_example_map("{hudsons_right} \"licensed\": [{signed}], \"requests\": [{asking}]")
+}
+
+test "offers that were moved to licensed keep their promises when a theater says no"
+    with scenarios {
+  input = example_with(licensed: ["Elm", "Tanner", "Puget", "North", "Sheridan"], requests: [
+    "Lakefront", "Bowery", "Open",
+  ])
+  with_tool(() => {
+    printed = settle_on("2027-01-08", input).stdout
+    expect printed.starts_with(
+      "As of 2027-01-08\n\nLicenses to offer, guaranteeing 0.00 in all\n  None\n"
+    )
+    expect names_under("Pending", printed) == ["Bowery"] and printed.contains("Its dates are held.")
+    expect names_under("Turned down", printed) == ["Lakefront", "Open"]
+    expect printed.contains("the world premiere in New Haven by Elm City Stage (already licensed).")
+
+    section = counteroffers_in(printed)
+    expect section.contains("Chicago, 2027-10-02 to 2027-11-08, regional premiere\n")
+    expect section.ends_with("Portland, 2028-02-12 to 2028-02-21\n    Send now: 15 days later.")
+  })
+}

@@ -16,7 +16,7 @@ pub data Case {
   atlas: Atlas,
   today: Day,
   requests: List<Production>,
-  licensed: List<Production> = [],  // Every signed production, including those that have closed.
+  licensed: List<Production> = [],  // All that's sent or signed, even if it has closed.
   rights: List<Right> = [],
 } where has_countable_guarantees(requests)
 
