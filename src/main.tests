@@ -665,3 +665,90 @@ test "offers that were moved to licensed keep their promises when a theater says
     expect section.ends_with("Portland, 2028-02-12 to 2028-02-21\n    Send now: 15 days later.")
   })
 }
+
+// The example, with one more request at the end.
+fn example_and(request: Str) -> Text {
+  start = example_text.trim_end().trim_suffix("}").trim_end().trim_suffix("]")
+  "{start}, {request}]}"
+}
+
+const village_stage = `
+  {"theater": "Village Stage", "guarantee": 3000, "runs": [
+    {"place": "New York", "opens": "2029-03-02", "closes": "2029-03-11"}
+  ]}
+  `
+
+// Hudson's right blocks both Bowery and Village Stage, unless these fields of it say otherwise.
+fn after_hudsons_answer(fields: Str) -> Text {
+  with_field(example_and(village_stage), "Hudson Workshop", fields)
+}
+
+const ask_hudson = "  Hudson Workshop, whose right in New York lasts through 2027-03-01, about"
+
+test "a holder that passes on one theater is still asked about the other" with scenarios {
+  input = after_hudsons_answer(`"declined_for": ["bowery playhouse"]`)
+  with_tool(() => {
+    printed = settle_on("2027-01-08", input).stdout
+    expect printed.contains("guaranteeing 77,500.00 in all\n  1. Bowery Playhouse")
+    expect printed.contains("""
+      Holders to ask first
+      {ask_hudson} Village Stage
+
+      Pending
+        Village Stage, guarantee 3,000.00
+          New York, 2029-03-02 to 2029-03-11
+          Waits for Hudson Workshop. Its dates are held.
+
+      Turned down
+      """)
+  })
+}
+
+test "a right that's declined for no theater that's asking blocks them all" with scenarios {
+  input = after_hudsons_answer(each(`"declined_for": ["Bowery"]`, `"declined_for": []`))
+  with_tool(() => {
+    printed = settle_on("2027-01-08", input).stdout
+    expect printed.contains("Licenses to offer, guaranteeing 52,500.00 in all")
+    expect names_under("Pending", printed) == ["Bowery", "Village"]
+    expect printed == settle_on("2027-01-08", example_and(village_stage)).stdout
+  })
+}
+
+test "a right that's declined outright has ended for everyone" with scenarios {
+  input = after_hudsons_answer(`"declined_for": ["bowery playhouse"], "declined": true`)
+  with_tool(() => {
+    printed = settle_on("2027-01-08", input).stdout
+    expect printed.contains("Licenses to offer, guaranteeing 80,500.00 in all")
+    expect printed.contains("Pending\n  None\n")
+  })
+}
+
+test "a declined_for that isn't a list of names is a mistake" with scenarios {
+  value = each("true", `"Bowery Playhouse"`, `[" "]`)
+  with_tool(() => {
+    ended = settle_on("2027-01-08", after_hudsons_answer("\"declined_for\": {value}"))
+    expect ended.exit_code == 1 and ended.stdout == "" and ended.stderr.contains("declined_for")
+  })
+}
+
+test "a theater that one holder has passed on still waits for another" with scenarios {
+  gothams_right = `
+    {"holder": "Gotham Rep", "territory": {"around": ["New York", 10]},
+     "declined_for": ["Village Stage"]}
+    `
+  input = after_hudsons_answer(`"declined_for": ["bowery playhouse"]`)
+    .replace(`"2027-03-01"}`, `"2027-03-01"},` + gothams_right)
+  with_tool(() => {
+    printed = settle_on("2027-01-08", input).stdout
+    expect printed.contains("Licenses to offer, guaranteeing 52,500.00 in all")
+    expect printed.contains("""
+      Holders to ask first
+        Gotham Rep, whose right in New York doesn't expire, about Bowery Playhouse
+      {ask_hudson} Village Stage
+
+      Pending
+      """)
+    expect printed.contains("Waits for Gotham Rep. Its dates are held.\n  Village Stage")
+    expect printed.contains("2029-03-11\n    Waits for Hudson Workshop. Its dates are held.\n")
+  })
+}
