@@ -173,6 +173,9 @@ fn holders_for(request: Production, case: Case) -> List<Right> {
     not right.is_declined
       and not (right.expires is some(day) and day < case.today)
       and right.holder.name != request.theater.name
+      and not right.declined_for.any(
+        theater => theater.name.trim().equals_no_case_ascii(request.theater.name)
+      )
       and cities.places.any(place => covers(right.territory, place) and takes_up(request, place))
   })
 }
@@ -325,6 +328,17 @@ test "a settlement matches the model when some requests are our choice" (seed: u
   requests = case.requests.map(request => Production { ..request, our_choice: rng.chance(share) })
   licensed = case.licensed.map(license => Production { ..license, our_choice: rng.chance(share) })
   expect_as_modeled(Case { ..case, requests, licensed })
+}
+
+test "a settlement matches the model when holders have declined for some theaters" (seed: u32) {
+  var rng = random.new(seed)
+  case = random_case(edit rng)
+  rights = case.rights.map(right => Right {
+    ..right,
+    declined_for: List.filled_by(rng.below(6), _ => Theater(" THEATER {rng.below(8)}")),
+  })
+
+  expect_as_modeled(Case { ..case, rights })
 }
 
 test "many signed licenses, past or future, clash as the model says" (seed: u32) {

@@ -2,7 +2,7 @@
 // so that a slip in the code can't change them too.
 import unicode
 import ./atlas { Atlas, Place, Territory }
-import ./productions { Day, Premiere, Production, Run }
+import ./productions { Day, Premiere, Production, Run, Theater }
 import ./rights { Right }
 
 // Whether the names differ at most in their case and outer spaces.
@@ -126,8 +126,15 @@ pub spec fn can_coexist(a: Production, b: Production) -> Bool {
   honors(a, b) and honors(b, a) and not is_double_booked(a, b)
 }
 
+// Whether the right applies to this theater: it isn't the holder, which hasn't said no to it.
+pub spec fn binds(right: Right, theater: Theater) -> Bool {
+  not right.is_declined
+    and right.holder.key != theater.key
+    and every released in right.declined_for { released.key != theater.key }
+}
+
 pub spec fn must_ask_first(right: Right, request: Production, world: Atlas, today: Day) -> Bool {
-  if right.is_declined or right.holder.key == request.theater.key { return false }
+  if not binds(right, request.theater) { return false }
   today <= (right.expires else today) and any run in request.runs {
     lies_in(run.place, right.territory)
       or (run.exclusivity is some(terms) and share_a_place(terms.area, right.territory, world))

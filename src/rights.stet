@@ -8,8 +8,9 @@ import ./promises { is_on_atlas, is_true_to, must_ask_first }
 pub data Right {
   holder: Theater,
   territory: Territory,
-  expires: Day? = none,  // The last day on which it's in force, if there is one.
-  is_declined: Bool = false,
+  expires: Day? = none,              // The last day on which it's in force, if there is one.
+  is_declined: Bool = false,         // This ends it for everyone.
+  declined_for: List<Theater> = [],  // It blocks nothing that these theaters ask for.
 }
 
 fn Right.is_in_force(self, today: Day) -> Bool {

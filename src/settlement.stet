@@ -483,7 +483,8 @@ pub proof fn holders_are_asked_about_what_they_block(
 }
 
 // While its right lasts, a holder can stage a run anywhere in its territory and on any dates,
-// without meeting a run or an exclusivity that we've offered to another theater.
+// without meeting a run or an exclusivity that we've offered to another theater, unless it has
+// declined for that very theater.
 pub proof fn no_offer_shuts_out_a_holder(case: Case, right: Right, wanted: Run) {
   require case.rights.has(right), not right.is_declined
   require case.today <= (right.expires else case.today)
@@ -491,7 +492,9 @@ pub proof fn no_offer_shuts_out_a_holder(case: Case, right: Right, wanted: Run) 
 
   claim if settle(case) returns settled {
     every decision in settled.decisions {
-      if decision.verdict is :offered and decision.request.theater.key != right.holder.key {
+      if decision.verdict is :offered
+          and decision.request.theater.key != right.holder.key
+          and not right.declined_for.any(theater => theater.key == decision.request.theater.key) {
         decision.request.runs.all(run => run.place != wanted.place and not trespasses(wanted, run))
       }
     }
