@@ -8,12 +8,12 @@
 ## Rules that must always hold
 1. No offered run falls inside another theater's exclusive area and dates, and nobody is offered an exclusivity that another run already breaks.
 2. Nothing opens before a promised premiere within that premiere's territory, and no premiere is promised twice.
-3. A request blocked by a right of first refusal stays pending until that right is declined or expires, and we're told whom to ask. No holder is asked about a request that its right doesn't block.
+3. A request blocked by a right of first refusal stays pending until that right expires, or is declined for its theater or for everyone, and we're told whom to ask. No holder is asked about a request that its right doesn't block.
 4. Every request gets one answer, and nobody is turned down without a real obstacle, even if they guarantee nothing.
 5. No other way of settling the rest around our choices would guarantee us more. If none is marked, no other set of compatible requests would.
 6. The dates suggested to a theater really work, and no nearer ones that it can take do.
 7. Every clash between two signed licenses is reported, and none that isn't real.
-8. Nobody is offered a run or an exclusivity in another theater's territory while that theater's right of first refusal is in force.
+8. Nobody is offered a run or an exclusivity in a holder's territory while its right is in force, unless that holder has declined for that theater.
 9. No offered run falls inside another theater's exclusive radius and dates, where one listed distance or two show it to be inside. Two only count where the direct one isn't listed, since a listed distance is always taken as given.
 10. Every offer, held request and counteroffer could be signed together, without breaking anyone's exclusivity or premiere.
 11. No theater is suggested or counteroffered dates or a billing that it has ruled out.
@@ -26,7 +26,8 @@
 - "Our choice." is only printed under "Licenses to offer", and not for a request that's pending, turned down or counteroffered.
 - The search is exact, and has no limit on its size or its time.
 - A shared opening day destroys a premiere, within that premiere's territory.
-- A right in force blocks another theater's request, whatever its dates, if one of its runs is in the right's territory, or has an exclusive area that shares one of the case's places with it. A premiere alone, billed outside the territory, isn't blocked.
+- A right in force blocks the request of any other theater that it isn't declined for, whatever its dates, if one of its runs is in the right's territory, or has an exclusive area that shares one of the case's places with it. A premiere alone, billed outside the territory, isn't blocked.
+- `declined_for` belongs to one right, so a holder's other rights still block a listed theater. A blank name in it is refused, as it is anywhere.
 - A pending request competes like any other, and if it wins, its dates are held.
 - A holder's own request competes on its guarantee, and doesn't take up its right. That right never blocks it.
 - Each suggestion is worked out alone, so two may clash, or be told that the same premiere is left.

@@ -19,7 +19,7 @@ That prints [examples/nine-theaters.txt](examples/nine-theaters.txt). Without `-
 
 Nothing is saved, and the program can't know what you've sent. So keep to one rule: **as soon as you send an offer or a counteroffer, move it from `requests` to `licensed`, with the terms that you sent.** Remove it if the theater says no. Whatever is left in `requests` may go to a rival the next time you run it, even if it was offered or held before. The program treats all of `licensed` as signed, and so does the rest of this page.
 
-When a holder says no, mark the right `"declined": true`. When a holder takes it up, add that production to `licensed` and remove the right. Then run it again. If that production breaks a promise that you've already made, the report begins with "Signed licenses that clash".
+When a holder passes on one theater, add that theater to the right's `declined_for`, as in `"declined_for": ["Bowery Playhouse"]`. The right stays in force against everyone else, and other rights still block that theater. **A listed theater is released for all of its requests** and counteroffers, even those that you enter later. Only mark the right `"declined": true` when the holder gives it up altogether, since that ends it for everyone. When a holder takes it up, add that production to `licensed` and remove the right. Then run it again. If that production breaks a promise that you've already made, the report begins with "Signed licenses that clash".
 
 Each suggestion works beside what's licensed, offered and held, but two suggestions may clash with each other. Counteroffers never do. They're in the report's last section, where each request takes its turn by guarantee and gets the best that's left: the nearest dates with its own billing, however far off, or else the nearest with a lesser one. Send those marked "Send now". One that waits for a holder keeps its dates, but isn't in the total.
 
@@ -34,7 +34,7 @@ Each suggestion works beside what's licensed, offered and held, but two suggesti
 | `unlisted_farther_than`? | Your word that all other pairs of places are more than this far apart (0 if left out). A larger radius needs the distance from its center to every place. |
 | `requests` | Each has a `theater`, a `guarantee` and `runs`, one for each stop, and `our_choice`?, `same_weekday`? and `same_billing`?. All guarantees are in one currency. |
 | `licensed`? | Productions that are signed, including past ones, and offers that you've sent, in the same form. They need no `guarantee`. |
-| `rights`? | Each has a `holder`, a `territory`, `expires`? (its last day) and `declined`?. |
+| `rights`? | Each has a `holder`, a `territory`, `expires`? (its last day), `declined`? and `declined_for`?, a list of theaters' names. A name that matches no request does nothing. |
 
 A case is refused if a place has no listed distance from a radius's center, but two listed distances through a third place add up to that radius or less. For a radius up to `unlisted_farther_than`, **that's the only forgotten distance that's caught.** Any other pair that's left out counts as far, even if three or more distances in a row show that it's near. A listed distance is always taken as given, even if two others add up to less.
 
@@ -64,7 +64,7 @@ In your own project, run `stet add DIR plays/stagings`, where DIR is this folder
 
 Build places with an `Atlas`, put it in a `Case` with the `Production`s and `Right`s, and call `stagings.settle`. It reads no files and no clock. [examples/two_theaters.stet](examples/two_theaters.stet) is a whole program that does so. `parse_case` reads a `Case` from JSON, and `report_text` words the answer. A `Settlement` has a `Decision` for each request, and a `SignedClash` for each signed license that clashes with one listed before it.
 
-A `Run`'s `free` is a list of `Period`s, and a `Production` has `our_choice`, `same_weekday` and `same_billing`. `Settlement.counteroffers` has a `Counteroffer` for each turn, with its `terms` (none if no dates are left), the rights that it `waits_for`, and the earlier counteroffers that it `makes_way_for`. Ask `can_be_sent()` before you send one. `counteroffer_total()` adds up those that can be.
+A `Run`'s `free` is a list of `Period`s, and a `Production` has `our_choice`, `same_weekday` and `same_billing`. A `Right`'s `declined_for` is a list of `Theater`s. `Settlement.counteroffers` has a `Counteroffer` for each turn, with its `terms` (none if no dates are left), the rights that it `waits_for`, and the earlier counteroffers that it `makes_way_for`. Ask `can_be_sent()` before you send one. `counteroffer_total()` adds up those that can be.
 
 `settle` fails with an `AtlasError` if the case doesn't agree with its atlas: a place comes from another atlas, a country or a region has no place in it, or an area from `Atlas.around` has been outdated by a place or a distance that was added later. To mend the last, take the area again. `Atlas.around` fails if its radius needs a distance that's missing, and so does `settle` if the radius has come to need one since. `Atlas.add_distance` also fails for a place from another atlas.
 
@@ -80,7 +80,7 @@ These are proved of the library's answer. A request is *held* if it's pending an
 
 **Rights of first refusal**
 
-- A request is pending exactly when it would play, or be exclusive, at a place where another theater's right is in force. A premiere that's billed elsewhere isn't blocked, though it can be in the holder's way.
+- A request is pending exactly when it would play, or be exclusive, at a place where another theater's right is in force and hasn't been declined for its theater. A premiere that's billed elsewhere isn't blocked, though it can be in the holder's way.
 - The holders to ask are exactly those whose rights block a request. Each such right is listed once, with just the requests that it blocks.
 
 **Who gets their dates**

@@ -63,6 +63,7 @@ data RightEntry {
   territory: TerritoryEntry,
   expires: time.Date?,
   declined: Bool = false,
+  declined_for: List<Name> = [],
 }
 
 type TerritoryEntry = world | country(Name) | region(Name, Name) | around(Name, Distance)
@@ -156,7 +157,8 @@ fn RightEntry.resolve(self, world: Atlas) -> Right {
   }
 
   expires = @expires.map(date => date.day_number())
-  Right { holder: Theater(@holder), territory, expires, is_declined: @declined }
+  declined_for = @declined_for.map(name => Theater(name))
+  Right { holder: Theater(@holder), territory, expires, is_declined: @declined, declined_for }
 }
 
 fn TerritoryEntry.resolve(self, world: Atlas) -> Territory {

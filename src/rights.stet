@@ -31,5 +31,6 @@ pub fn Right.blocks(self, request: Production, today: Day) -> Bool {
 
   @is_in_force(today)
     and not @holder.is_same_as(request.theater)
+    and not @declined_for.any(theater => theater.is_same_as(request.theater))
     and request.runs.any(run => @is_touched_by(run))
 }
