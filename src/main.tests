@@ -752,3 +752,49 @@ test "a theater that one holder has passed on still waits for another" with scen
     expect printed.contains("2029-03-11\n    Waits for Hudson Workshop. Its dates are held.\n")
   })
 }
+
+// Lakefront's license keeps both from their dates, and only one of them can have late January.
+const one_gap = `"licensed": [` + lakefronts_request + "]," + `
+  "requests": [
+    {"theater": "Sheridan Road Studio", "guarantee": 1500, "runs": [
+      {"place": "Evanston", "opens": "2027-12-10", "closes": "2027-12-19",
+       "free": [["2028-01-16", "2028-02-15"]]}
+    ]},
+    {"theater": "Cream City Players", "guarantee": 4000, "runs": [
+      {"place": "Milwaukee", "opens": "2027-12-03", "closes": "2027-12-19",
+       "exclusive": {"radius": 100, "days_after": 30}}
+    ]}
+  ]
+  `
+
+test "our choice has its turn at a counteroffer before a richer request" with scenarios {
+  with_tool(() => {
+    printed = report_choosing(["Sheridan Road Studio"], on_example_map(one_gap))
+    expect counteroffers_in(printed) == """
+      Counteroffers, guaranteeing 5,500.00 in all
+        Sheridan Road Studio, guarantee 1,500.00
+          Evanston, 2028-01-16 to 2028-01-25
+          Send now: 37 days later.
+        Cream City Players, guarantee 4,000.00
+          Milwaukee, 2028-01-26 to 2028-02-11
+            exclusive in Chicago, Evanston, Milwaukee, from 0 days before to 30 days after
+          Send now: 54 days later.
+          Makes way for Sheridan Road Studio.
+      """
+  })
+}
+
+test "if both are marked, or neither is, the larger guarantee has the first turn" with scenarios {
+  input = on_example_map(one_gap)
+  with_tool(() => {
+    printed = report_choosing([], input)
+    expect printed == report_choosing(["Sheridan Road Studio", "Cream City Players"], input)
+    expect printed.ends_with("""
+          Send now: 44 days later.
+        Sheridan Road Studio, guarantee 1,500.00
+          No dates are left.
+          Makes way for Cream City Players.
+
+      """)
+  })
+}
