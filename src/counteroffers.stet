@@ -58,9 +58,17 @@ pub spec fn are_best_in_turn(made: [Counteroffer], booked: [Production], today: 
   }
 }
 
+pub spec fn only_make_way_for_earlier(made: [Counteroffer]) -> Bool {
+  opaque
+  every at, one in made {
+    one.makes_way_for.all(rival => proposed(made[..at]).has(rival))
+  }
+}
+
 // Each turn gets the best that's left by what's booked and by the turns before it.
 pub fn take_turns(turns: [Turn], booked: [Production], today: Day) -> List<Counteroffer> {
   claim are_best_in_turn(result, booked, today)
+  claim only_make_way_for_earlier(result)
   claim result.size == turns.size
   claim every at, turn in turns {
     result[at].request == turn.request and result[at].waits_for == turn.waits_for

@@ -188,9 +188,13 @@ fn modeled_counteroffers(case: Case, lineup: [Size]) -> List<Counteroffer> {
   booked = going_ahead(case, lineup)
   var waiting = List.filled_by(case.requests.size, at => at).filter(at => not lineup.has(at))
   var made = List<Counteroffer>()
-  while waiting.map(at => case.requests[at].guarantee).max() is some(largest) {
-    next = waiting.find_where(at => case.requests[at].guarantee == largest) else panic("one has it")
-    request = case.requests[waiting.remove(next)]
+  while not waiting.is_empty() {
+    marked = waiting.filter(at => case.requests[at].our_choice)
+    group = if marked.is_empty() { waiting } else { marked }
+    largest = group.map(at => case.requests[at].guarantee).max()
+    next = group.first_where(at => case.requests[at].guarantee == largest) else panic("one has it")
+    request = case.requests[next]
+    waiting.retain(at => at != next)
     earlier = made.filter_map(other => other.terms?.production)
     if_first = best_left(request, booked, case.today)
     made.push(Counteroffer {

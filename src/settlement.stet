@@ -91,12 +91,19 @@ pub spec fn respects_rights(decision: Decision, case: Case) -> Bool {
     )
 }
 
-// Whether each request without its dates has one turn, largest guarantee first.
+// Marked requests come before all others, and within each group the larger guarantee does.
+pub spec fn may_go_before(a: Production, b: Production) -> Bool {
+  if a.our_choice == b.our_choice { a.guarantee >= b.guarantee } else { a.our_choice }
+}
+
+// Whether each request without its dates has one turn, in the right order.
 pub spec fn gives_each_a_turn(made: [Counteroffer], decisions: [Decision]) -> Bool {
   opaque
   refused = decisions.filter(decision => not has_its_dates(decision))
   is_permutation(made.map(one => one.request), refused.map(decision => decision.request))
-    and every at in 1..made.size { made[at - 1].request.guarantee >= made[at].request.guarantee }
+    and every at, one in made {
+      every earlier in 0..at { may_go_before(made[earlier].request, one.request) }
+    }
 }
 
 pub spec fn wait_for_their_holders(made: [Counteroffer], case: Case) -> Bool {
@@ -224,6 +231,10 @@ pub fn settle(case: Case) -> Settlement {
   claim if succeeds { gives_each_a_turn(result.counteroffers, result.decisions) }
   claim if succeeds { wait_for_their_holders(result.counteroffers, case) }
   claim if succeeds {
+    counteroffers.only_make_way_for_earlier(result.counteroffers)
+  }
+
+  claim if succeeds {
     counteroffers.are_best_in_turn(
       result.counteroffers,
       going_ahead(case, result.decisions),
@@ -326,6 +337,7 @@ fn Case.decide(self, request: Production, is_chosen: Bool, bookings: [Booking]) 
 
 fn Case.counteroffers(self, decisions: [Decision]) -> List<Counteroffer> {
   claim counteroffers.are_best_in_turn(result, going_ahead(self, decisions), @today)
+  claim counteroffers.only_make_way_for_earlier(result)
   claim gives_each_a_turn(result, decisions)
   claim if decisions.all(decision => respects_rights(decision, self)) {
     wait_for_their_holders(result, self)
@@ -346,8 +358,8 @@ fn turns_in_order(decisions: [Decision]) -> List<Turn> {
     decisions.filter(decision => not has_its_dates(decision)).map(decision => decision.request),
   )
   claim every turn in result { decisions.any(decision => is_turn_of(turn, decision)) }
-  claim every at in 1..result.size {
-    result[at - 1].request.guarantee >= result[at].request.guarantee
+  claim every at, turn in result {
+    every earlier in 0..at { may_go_before(result[earlier].request, turn.request) }
   }
 
   turns = decisions.filter_map(decision => decision.turn())
@@ -593,6 +605,29 @@ pub proof fn counteroffers_can_all_be_signed(case: Case) {
   } by {
     if settle(case) returns settled {
       counteroffers.do_no_harm(
+        settled.counteroffers,
+        going_ahead(case, settled.decisions),
+        case.today,
+      )
+    }
+  }
+}
+
+// Our choice gets the counteroffer that it would if no unmarked request had one, and is never said
+// to make way for any of theirs.
+pub proof fn our_choice_never_makes_way_for_the_rest(case: Case) {
+  claim if settle(case) returns settled {
+    every at, made in settled.counteroffers {
+      if made.request.our_choice {
+        marked = settled.counteroffers[..at].filter(earlier => earlier.request.our_choice)
+        taken = going_ahead(case, settled.decisions) + counteroffers.proposed(marked)
+        counteroffers.is_best_left(made.terms, made.request, taken, case.today)
+          and made.makes_way_for.all(rival => rival.our_choice)
+      }
+    }
+  } by {
+    if settle(case) returns settled {
+      counteroffers.marked_turns_come_first(
         settled.counteroffers,
         going_ahead(case, settled.decisions),
         case.today,

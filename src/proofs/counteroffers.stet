@@ -43,3 +43,25 @@ pub proof fn do_no_harm(made: [Counteroffer], booked: [Production], today: Day) 
     fits_beside_earlier(made, booked, today, at)
   }
 }
+
+// If only marked turns come before a marked one, no unmarked counteroffer is ever in its way.
+pub proof fn marked_turns_come_first(made: [Counteroffer], booked: [Production], today: Day) {
+  require are_best_in_turn(made, booked, today), only_make_way_for_earlier(made)
+  require every at, one in made {
+    if one.request.our_choice { made[..at].all(earlier => earlier.request.our_choice) }
+  }
+
+  claim every at, one in made {
+    if one.request.our_choice {
+      marked = made[..at].filter(earlier => earlier.request.our_choice)
+      is_best_left(one.terms, one.request, booked + proposed(marked), today)
+        and one.makes_way_for.all(rival => rival.our_choice)
+    }
+  }
+
+  prove every at, one in made {
+    if one.terms is some(terms) { terms.production.our_choice == one.request.our_choice }
+  } by {
+    best_terms_work(made, booked, today, at)
+  }
+}
