@@ -1,9 +1,7 @@
 # Notes
 
 ## Open questions
-- A request that's marked as our choice is to be "offered as it was asked for". What if that would break rules 1 to 3, 8 or 9, or it opens in the past? For now those rules win. It's pending if a right blocks it, and it doesn't get its dates if it opens in the past or clashes with a signed license.
-- Which of our choices should go ahead when they clash with each other? For now they're settled first, as if they were the only requests, so an unmarked request never decides between them, even in a tie.
-- Should a choice that doesn't get its dates have an earlier turn at a counteroffer? For now its turn goes by its guarantee, like any other.
+None.
 
 ## Rules that must always hold
 1. No offered run falls inside another theater's exclusive area and dates, and nobody is offered an exclusivity that another run already breaks.
@@ -19,9 +17,12 @@
 11. No theater is suggested or counteroffered dates or a billing that it has ruled out.
 12. Each theater gets the best counteroffer that's left in its turn, and none is to be sent while a right blocks it.
 13. Our choice is never passed over for the sake of a larger guarantee from requests that we haven't marked.
+14. Our choice never makes way for a counteroffer to a request that we haven't marked.
 
 ## Other rules
 - The best set is the one with the largest total guarantee that our choices leave possible. A premiere has no value beyond its guarantee.
+- A mark never outranks rules 1 to 3, 8 or 9. A choice is pending if a right blocks it, and doesn't get its dates if it opens in the past or clashes with a signed license.
+- Choices that clash with each other are settled first, as if they were the only requests, so an unmarked request never decides between them, even in a tie.
 - A choice that doesn't get its dates keeps no other request from getting its own.
 - "Our choice." is only printed under "Licenses to offer", and not for a request that's pending, turned down or counteroffered.
 - The search is exact, and has no limit on its size or its time.
@@ -50,7 +51,7 @@
 - `free`, `same_weekday` and `same_billing` limit suggestions and counteroffers. They never change which requests are offered, pending or turned down, and on a signed license they're checked but have no effect.
 - Every day of a moved run must be in one of its free periods, or be a day that this run asked for. Its exclusive days needn't be. Periods may come in any order, touch or overlap, but one that ends before it starts is refused.
 - A run with no `free` is always free. With an empty list it can't move, but may still get a lesser billing on its own dates.
-- Each request that's neither offered nor held gets one turn at a counteroffer, largest guarantee first, and in listed order between equals. No earlier counteroffer is moved to make room.
+- Each request that's neither offered nor held gets one turn at a counteroffer. Marked requests go before all unmarked ones. In each group the largest guarantee goes first, and equals go in listed order. No earlier counteroffer is moved to make room.
 - A counteroffer keeps the requested billing if any dates that the theater can take allow that, however far off. Otherwise it takes the nearest dates that a lesser billing allows, with the best billing that's left for each stop. The guarantee and the exclusivity never change.
 - A blocked request's counteroffer keeps its dates against later ones, but waits for the same holders, and isn't in the total.
 - A request makes way for each earlier counteroffer that clashes with the one that it would get if its turn were first, even one to its own theater. If it would get none even then, it makes way for nobody.

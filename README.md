@@ -21,7 +21,7 @@ Nothing is saved, and the program can't know what you've sent. So keep to one ru
 
 When a holder passes on one theater, add that theater to the right's `declined_for`, as in `"declined_for": ["Bowery Playhouse"]`. The right stays in force against everyone else, and other rights still block that theater. **A listed theater is released for all of its requests** and counteroffers, even those that you enter later. Only mark the right `"declined": true` when the holder gives it up altogether, since that ends it for everyone. When a holder takes it up, add that production to `licensed` and remove the right. Then run it again. If that production breaks a promise that you've already made, the report begins with "Signed licenses that clash".
 
-Each suggestion works beside what's licensed, offered and held, but two suggestions may clash with each other. Counteroffers never do. They're in the report's last section, where each request takes its turn by guarantee and gets the best that's left: the nearest dates with its own billing, however far off, or else the nearest with a lesser one. Send those marked "Send now". One that waits for a holder keeps its dates, but isn't in the total.
+Each suggestion works beside what's licensed, offered and held, but two suggestions may clash with each other. Counteroffers never do. They're in the report's last section, in turn: marked requests first, and then the rest, each group by guarantee and then in listed order. Each gets the best that's left: the nearest dates with its own billing, however far off, or else the nearest with a lesser one. Send those marked "Send now". One that waits for a holder keeps its dates, but isn't in the total.
 
 ## The case file
 
@@ -48,7 +48,7 @@ Mark any number of requests with `"our_choice": true` to have them offered as th
 - A choice doesn't get its dates if it opens in the past or clashes with a signed license.
 - If choices clash with each other, the compatible set of them with the largest total guarantee goes ahead, whatever the unmarked requests would add.
 
-A choice that doesn't get its dates has its reasons, suggestions and counteroffer in the usual way.
+A choice that doesn't get its dates has its reasons and suggestions in the usual way, and its turn at a counteroffer comes before any unmarked request's.
 
 Three optional fields say what a theater can take. They limit its suggestions and its counteroffer, and never change which requests are offered, pending or turned down.
 
@@ -102,7 +102,8 @@ Dates *work* if they aren't in the past, clash with nothing that's going ahead, 
 
 **Counteroffers**
 
-- Each request that's neither offered nor held gets one turn, largest guarantee first. A mark counts for nothing here, so an unmarked request can take the last dates that your choice could have had.
+- Each request that's neither offered nor held gets one turn. Marked requests go before all unmarked ones, and in each group the largest guarantee goes first.
+- A marked request gets the counteroffer that it would if no unmarked request had one, and never makes way for one of theirs. It still has to fit beside unmarked requests that are offered or held.
 - No counteroffer opens in the past, or clashes with another or with anything that's going ahead. It changes only dates and billings, and raises no billing.
 - Each is the best that's left in its turn: the nearest dates that work with the requested billing, or else the nearest with a lesser one, where each stop has the best billing that's left. Later dates win a tie. A request only goes without if nothing works.
 - A counteroffer waits for exactly the rights that block its request. The total counts just those that have dates and wait for nobody.
@@ -133,7 +134,7 @@ The claims are in src/settlement.stet and src/atlas.stet, and src/promises.stet 
 - that a refusal lists every clash with a rival, and not just one
 - which place is named when several distances are missing
 - that each stop of a suggestion with a lesser billing gets the best one that's left
-- whom a counteroffer makes way for
+- which of the earlier counteroffers a request is said to make way for
 - that `can_be_sent()`, and so "Send now", is only for a counteroffer that has dates and waits for nobody
 - reading the file, finding the local date, wording the report and the exit codes
 

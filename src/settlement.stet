@@ -351,7 +351,8 @@ fn Case.counteroffers(self, decisions: [Decision]) -> List<Counteroffer> {
   made
 }
 
-// The largest guarantee goes first, and equals stay in the order that they're listed.
+// Our choices go first, and then the rest. In each group the largest guarantee goes first, and
+// equals stay in the order that they're listed.
 fn turns_in_order(decisions: [Decision]) -> List<Turn> {
   claim is_permutation(
     result.map(turn => turn.request),
@@ -365,7 +366,7 @@ fn turns_in_order(decisions: [Decision]) -> List<Turn> {
   turns = decisions.filter_map(decision => decision.turn())
   prove turns.map(turn => turn.request)
     == decisions.filter(decision => not has_its_dates(decision)).map(decision => decision.request)
-  turns.sorted_by(turn => -turn.request.guarantee.units)
+  turns.sorted_by(turn => (not turn.request.our_choice, -turn.request.guarantee.units))
 }
 
 spec fn is_turn_of(turn: Turn, decision: Decision) -> Bool {
