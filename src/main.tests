@@ -798,3 +798,50 @@ test "if both are marked, or neither is, the larger guarantee has the first turn
       """)
   })
 }
+
+fn entered_twice(theater: Str) -> CommandResult {
+  CommandResult {
+    exit_code: 1,
+    stderr: "stagings: {theater}: the same production is entered twice\n",
+  }
+}
+
+test "a request that's also listed as signed gets no report" with scenarios {
+  license = request_from("Sheridan").replace(`"guarantee": 1500,`, "")
+  input = example_text.replace(`"requests"`, "\"licensed\": [{license}], \"requests\"")
+  with_tool(() => {
+    expect settle_on("2027-01-08", input) == entered_twice("Sheridan Road Studio")
+  })
+}
+
+test "a tour that's listed twice gets no report, whatever its spelling and order" with scenarios {
+  input = example_and(`
+    {"theater": "OPEN ROAD COMPANY", "guarantee": 8000, "runs": [
+      {"place": "Portland", "opens": "2028-01-28", "closes": "2028-02-06"},
+      {"place": "Boise", "opens": "2028-01-21", "closes": "2028-01-23"}
+    ]}
+    `)
+  with_tool(() => {
+    expect settle_on("2027-01-08", input) == entered_twice("OPEN ROAD COMPANY")
+  })
+}
+
+test "a copy with other dates is another production" with scenarios {
+  input = example_and(request_from("Sheridan").replace("2028-04-16", "2028-04-17"))
+  with_tool(() => {
+    printed = settle_on("2027-01-08", input).stdout
+    expect printed.contains("Licenses to offer, guaranteeing 52,500.00 in all")
+    expect printed.contains("Evanston, 2028-03-27 to 2028-04-06\n    Send now: 11 days earlier.\n")
+  })
+}
+
+test "two signed copies are only a warning" with scenarios {
+  input = example_with(licensed: ["Sheridan", "Sheridan"], requests: [
+    "Lakefront", "Elm", "Bowery", "Cream", "Puget", "Open", "Tanner", "North",
+  ])
+  with_tool(() => {
+    ended = settle_on("2027-01-08", input)
+    expect ended.exit_code == 0
+    expect ended.stdout.starts_with("As of 2027-01-08\n\nSigned licenses that clash\n")
+  })
+}
