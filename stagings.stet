@@ -10,6 +10,7 @@ import ./src/case_file
 import ./src/clashes
 import ./src/counteroffers
 import ./src/productions
+import ./src/promises
 import ./src/refusals
 import ./src/report
 import ./src/rights
@@ -63,7 +64,11 @@ pub fn settle(case: Case) -> Settlement fails AtlasError {
 }
 
 // Reads a case from JSON, in the format that README.md describes.
-pub fn parse_case(source: [u8], today: Day) -> Case fails Invalid { case_file.parse(source, today) }
+pub fn parse_case(source: [u8], today: Day) -> Case fails Invalid {
+  claim if succeeds { not promises.has_a_repeat(result.requests, result.licensed) }
+
+  case_file.parse(source, today)
+}
 
 // Words a settlement as the command prints it.
 pub fn report_text(settled: Settlement, today: Day) -> Text { report.text(settled, today) }

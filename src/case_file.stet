@@ -6,6 +6,7 @@ import ./atlas { Atlas, AtlasError, Distance, Territory }
 import ./productions {
   Day, Days, Exclusivity, Guarantee, Period, Premiere, Production, Run, Theater,
 }
+import ./promises { has_a_repeat }
 import ./rights { Right }
 import ./settlement { Case }
 
@@ -71,6 +72,8 @@ type TerritoryEntry = world | country(Name) | region(Name, Name) | around(Name, 
 CaseEntry is Json
 
 pub fn parse(source: [u8], today: Day) -> Case fails Invalid {
+  claim if succeeds { not has_a_repeat(result.requests, result.licensed) }
+
   // An unknown field is refused, since a misspelled one would silently drop a promise.
   entry = json.decode_strict<CaseEntry>(source) catch e { fail Invalid { message: "{e}" } }
   world = entry.atlas()

@@ -1,3 +1,5 @@
+import random
+
 const sample = `
   {
     "places": {"US": {"Midwest": ["Chicago", "Evanston"], "Northeast": ["Boston"]}},
@@ -154,4 +156,60 @@ test "a mark that isn't true or false is refused by name, even in a signed licen
   theater = each(`"Lake"`, `"Past"`)
   mark = each(`"yes"`, `"true"`, "1", "null")
   expect problem(theater, "{theater}, \"our_choice\": {mark}").contains("our_choice")
+}
+
+// Few enough that generated entries often have the same stops, or differ in just one detail.
+const stops: List<Text> = [
+  `"place": "Chicago", "opens": "1970-01-01", "closes": "1970-01-03"`,
+  `"place": "Boston", "opens": "1970-01-01", "closes": "1970-01-03"`,
+  `"place": "Chicago", "opens": "1970-01-02", "closes": "1970-01-03"`,
+  `"place": "Chicago", "opens": "1970-01-01", "closes": "1970-01-02"`,
+]
+
+data Drawn { theater: Text, stops: List<Int> }
+
+fn random_entry(edit rng: random.Rng) -> Drawn {
+  Drawn {
+    theater: ["Lake", "LAKE", " lake", "Harbor"][rng.below(4)],
+    stops: List.filled_by(1 + rng.below(3), _ => rng.below(stops.size)),
+  }
+}
+
+fn Drawn.repeats(self, other: Drawn) -> Bool {
+  @theater.trim().equals_no_case_ascii(other.theater.trim()) and every stop in 0..stops.size {
+    @stops.count(it => it == stop) == other.stops.count(it => it == stop)
+  }
+}
+
+// Writes the entry with any other terms, and any spelling of its places.
+fn Drawn.written(self, edit rng: random.Rng) -> Text {
+  runs = @stops.map(at => {
+    stop = stops[at].replace("Chicago", ["Chicago", "chicago "][rng.below(2)])
+    terms = ["", `, "exclusive": {"radius": 0}`, `, "free": []`][rng.below(3)]
+    "\{{stop}{terms}}"
+  })
+
+  terms = "\"guarantee\": {rng.below(3)}, \"our_choice\": {rng.chance(0.5)}"
+  "\{\"theater\": \"{@theater}\", {terms}, \"runs\": [{runs.join(",")}]}"
+}
+
+test "a file is refused just if a request repeats an entry, and the first is named" (seed: u32) {
+  var rng = random.new(seed)
+  licensed = List.filled_by(rng.below(5), _ => random_entry(edit rng))
+  requests = List.filled_by(rng.below(8), _ => random_entry(edit rng))
+  source = `{"places": {"US": {"Anywhere": ["Chicago", "Boston"]}}, "licensed": [`
+    + licensed.map(entry => entry.written(edit rng)).join(",")
+    + `], "requests": [`
+    + requests.map(entry => entry.written(edit rng)).join(",")
+    + "]}"
+
+  for at, request in requests {
+    if (licensed + requests[..at]).any(earlier => request.repeats(earlier)) {
+      message = "{request.theater}: the same production is entered twice"
+      expect parse(source, 0) fails Invalid { message }
+      return
+    }
+  }
+
+  expect parse(source, 0).requests.size == requests.size
 }

@@ -122,6 +122,22 @@ pub spec fn is_double_booked(a: Production, b: Production) -> Bool {
   }
 }
 
+// Whether they have the same theater and the same stops, in any order, whatever their other terms.
+pub spec fn is_same_production(a: Production, b: Production) -> Bool {
+  a.theater.key == b.theater.key
+    and is_permutation(
+      a.runs.map(run => (run.place.name, run.opens, run.closes)),
+      b.runs.map(run => (run.place.name, run.opens, run.closes)),
+    )
+}
+
+// Whether some request is the same production as a signed license or an earlier request.
+pub spec fn has_a_repeat(requests: [Production], licensed: [Production]) -> Bool {
+  any at, request in requests {
+    (licensed + requests[..at]).any(earlier => is_same_production(request, earlier))
+  }
+}
+
 pub spec fn can_coexist(a: Production, b: Production) -> Bool {
   honors(a, b) and honors(b, a) and not is_double_booked(a, b)
 }
