@@ -18,6 +18,7 @@ None.
 12. Each theater gets the best counteroffer that's left in its turn, and none is to be sent while a right blocks it.
 13. Our choice is never passed over for the sake of a larger guarantee from requests that we haven't marked.
 14. Our choice never makes way for a counteroffer to a request that we haven't marked.
+15. A case file that repeats a request, or lists it as signed too, gets no report.
 
 ## Other rules
 - The best set is the one with the largest total guarantee that our choices leave possible. A premiere has no value beyond its guarantee.
@@ -46,6 +47,7 @@ None.
 - A case is refused if a radius needs a distance that's left out, in a request, a signed license or a right, even one that has ended. The message names the first place, in the order of `places`, whose distance is needed, whether because of `unlisted_farther_than` or of two listed distances.
 - A radius includes its edge, and every period includes its first and last days.
 - A theater's requests are separate productions, not alternatives. Its exclusivity doesn't bind it, but it can't be licensed twice for one place and day, and its own earlier run destroys its premiere.
+- A file that has a production twice is refused with "THEATER: the same production is entered twice", as the first request that's a repeat spells the name. Any other mistake in the file is reported first. A tour that lists a stop twice isn't the same as one that lists it once.
 - A case is refused if a tour's stop opens on or before that tour's own premiere, within the premiere's territory.
 - Names match whatever their case and outer spaces, in the file and through the library. No two places may share a name, even in different countries.
 - `free`, `same_weekday` and `same_billing` limit suggestions and counteroffers. They never change which requests are offered, pending or turned down, and on a signed license they're checked but have no effect.

@@ -38,6 +38,8 @@ Each suggestion works beside what's licensed, offered and held, but two suggesti
 
 A case is refused if a place has no listed distance from a radius's center, but two listed distances through a third place add up to that radius or less. For a radius up to `unlisted_farther_than`, **that's the only forgotten distance that's caught.** Any other pair that's left out counts as far, even if three or more distances in a row show that it's near. A listed distance is always taken as given, even if two others add up to less.
 
+A case file is also refused if a request has the same theater and the same stops as a signed license or an earlier request. Stops are the same if their places, opening days and closing days are, in any order, whatever the other terms. **A copy with other dates counts as another production,** so when you move a counteroffer to `licensed`, nothing warns you if its request is left behind with other dates. Two signed copies are only a warning.
+
 A theater is known only by its name, so give namesakes different ones, such as "Civic Theatre, Akron".
 
 A run has a `place`, the days that it `opens` and `closes`, a `premiere`? (`"world"`, `"national"` or `"regional"`) and `exclusive`?, which has a `radius`, `days_before`? and `days_after`?.
@@ -62,7 +64,7 @@ A right's territory is `"world"`, `{"country": "US"}`, `{"region": ["US", "Midwe
 
 In your own project, run `stet add DIR plays/stagings`, where DIR is this folder, and write `import plays/stagings`. [stagings.stet](stagings.stet) lists all that you can use.
 
-Build places with an `Atlas`, put it in a `Case` with the `Production`s and `Right`s, and call `stagings.settle`. It reads no files and no clock. [examples/two_theaters.stet](examples/two_theaters.stet) is a whole program that does so. `parse_case` reads a `Case` from JSON, and `report_text` words the answer. A `Settlement` has a `Decision` for each request, and a `SignedClash` for each signed license that clashes with one listed before it.
+Build places with an `Atlas`, put it in a `Case` with the `Production`s and `Right`s, and call `stagings.settle`. It reads no files and no clock. [examples/two_theaters.stet](examples/two_theaters.stet) is a whole program that does so. `parse_case` reads a `Case` from JSON, and `report_text` words the answer. Only `parse_case` refuses a production that's entered twice, and `settle` takes each copy as a production of its own. A `Settlement` has a `Decision` for each request, and a `SignedClash` for each signed license that clashes with one listed before it.
 
 A `Run`'s `free` is a list of `Period`s, and a `Production` has `our_choice`, `same_weekday` and `same_billing`. A `Right`'s `declined_for` is a list of `Theater`s. `Settlement.counteroffers` has a `Counteroffer` for each turn, with its `terms` (none if no dates are left), the rights that it `waits_for`, and the earlier counteroffers that it `makes_way_for`. Ask `can_be_sent()` before you send one. `counteroffer_total()` adds up those that can be.
 
@@ -116,11 +118,15 @@ Dates *work* if they aren't in the past, clash with nothing that's going ahead, 
 - An atlas has one spelling for each name. A country or a region covers its places however it's capitalized.
 - `settle` fails exactly when the case doesn't agree with its atlas, as "The library" describes.
 
-The claims are in src/settlement.stet and src/atlas.stet, and src/promises.stet defines their terms.
+**The case file**
+
+- No case that's read from a file has a request with the same theater and stops as a signed license or an earlier request. That other files aren't refused for this, and which name the message gives, are only tested.
+
+The claims are in src/settlement.stet, src/atlas.stet and src/case_file.stet, and src/promises.stet defines their terms.
 
 **Where the proofs stop.**
 
-- They start at a `Case` and end at a `Settlement`, and don't rule out a panic or a search that takes too long.
+- Apart from that last one, they start at a `Case` and end at a `Settlement`, and don't rule out a panic or a search that takes too long.
 - They take your places, distances and `unlisted_farther_than` as true. A wrong or forgotten distance can still break an exclusivity or get past a right.
 - They only know the places that you list. If an exclusive radius overlaps a holder's territory where you've listed no place, the holder isn't asked.
 - They rely on Stet's `unicode.name_key` to say which names match.
@@ -136,7 +142,7 @@ The claims are in src/settlement.stet and src/atlas.stet, and src/promises.stet 
 - that each stop of a suggestion with a lesser billing gets the best one that's left
 - which of the earlier counteroffers a request is said to make way for
 - that `can_be_sent()`, and so "Send now", is only for a counteroffer that has dates and waits for nobody
-- reading the file, finding the local date, wording the report and the exit codes
+- the rest of reading the file, finding the local date, wording the report and the exit codes
 
 src/model.tests also compares whole settlements with a model that tries every set of requests and every day.
 
