@@ -56,3 +56,32 @@ for name, case, seconds, total, digest in [
     report = report_on(name, case, seconds)
     assert f"Licenses to offer, guaranteeing {total} in all".encode() in report, name
     assert hashlib.sha256(report).hexdigest().startswith(digest), name
+
+
+# Whatever the seed, the guarantees, the terms and the order in which the requests are listed.
+def vary(case, rng):
+    guarantees = rng.choice([[1000], [0, 1000, 2000], range(1000, 25001, 500)])
+    premiere_share, has_mixed_terms = rng.choice([0, 0, 0.1]), rng.random() < 0.3
+    for entry in case["requests"]:
+        entry["guarantee"] = rng.choice(guarantees)
+        run = entry["runs"][0]
+        if rng.random() < premiere_share:
+            run["premiere"] = rng.choice(["world", "national", "regional"])
+        if has_mixed_terms:
+            run["exclusive"] = {
+                "radius": rng.choice([25, 50, 100, 150]),
+                "days_before": rng.choice([0, 30, 60]),
+                "days_after": rng.choice([0, 30, 90]),
+            }
+
+    rng.shuffle(case["requests"])
+    return case
+
+
+for seed in range(60):
+    rng = random.Random(seed)
+    if seed % 4 == 0:
+        case = weekends(rng.randrange(7, 120))
+    else:
+        case = crowded(seed, side=rng.randrange(250, 500), span=rng.randrange(120, 365))
+    report_on(f"season {seed}", vary(case, rng))
