@@ -2,6 +2,8 @@
 // independent set, so the search is exact but takes exponential time at worst.
 part proofs/search
 
+import bitset { BitSet }
+
 // Candidates are known by their positions in a list. Rivalry has to be mutual.
 pub data Candidate { worth: Int, rivals: List<Size> } where worth >= 0
 
@@ -143,8 +145,20 @@ fn Search.best_in_group(edit self, group: [Size]) -> Choice {
 
   if @solved.get(group) is some(known) { return known }
 
+  contenders = without_outdone(@candidates, group)
+  best = if contenders.size < group.size { @best_among(contenders) } else { @best_by_trial(group) }
+  @solved[group] = best
+  best
+}
+
+// Tries the group both with one of its candidates and without it.
+fn Search.best_by_trial(edit self, group: [Size]) -> Choice {
+  proved require every at in group { at < @candidates.size }
+  claim @candidates == old @candidates
+  claim solves(@candidates, group, result)
+
   // Deciding the most contested candidate first breaks the group up soonest.
-  in_group = Set.of(group)
+  in_group = BitSet.of(group)
   pivot = group.max_by(at => @candidates[at].rivals.count(rival => in_group.has(rival)))
     else panic("a group is never empty")
   others = group.filter(at => at != pivot)
@@ -157,9 +171,42 @@ fn Search.best_in_group(edit self, group: [Size]) -> Choice {
   best = if with_pivot.beats(without_pivot) { with_pivot } else { without_pivot }
   proof taking_pivot(@candidates, group, pivot, friends, in_friends, with_pivot)
   proof leaving_pivot(@candidates, group, pivot, others, without_pivot)
-  prove solves(@candidates, group, best)
-  @solved[group] = best
   best
+}
+
+// Drops each candidate that a rival outdoes, by being preferred to it and having no other rival
+// that it doesn't have too. Any set would gain by swapping the two, so the best never has it.
+fn without_outdone(candidates: [Candidate], group: [Size]) -> List<Size> {
+  proved require is_mutual(candidates), every at in group { at < candidates.size }
+  claim every at in result { at < candidates.size }
+  claim has_the_best_of(candidates, result, group)
+
+  var kept = copy group, is_kept = BitSet.of(group)
+  for loser in group {
+    invariant every at: Size { is_kept.has(at) == kept.has(at) }
+    invariant every at in kept { at < candidates.size }
+    invariant has_the_best_of(candidates, kept, group)
+
+    rivals = candidates[loser].rivals
+    winner = rivals.first_where(rival => {
+      is_kept.has(rival)
+        and is_preferred(candidates, rival, loser)
+        and candidates[rival].rivals.all(at => at == loser or not is_kept.has(at) or rivals.has(at))
+    }) else continue
+
+    others = kept.filter(at => at != loser)
+    proof leaving_outdone(candidates, kept, others, loser, winner)
+    kept = others
+    is_kept.remove(loser)
+  }
+
+  kept
+}
+
+// This has to agree with `Choice.beats`, or dropping a candidate would change who wins a tie.
+fn is_preferred(candidates: [Candidate], a: Size, b: Size) -> Bool {
+  candidates[a].worth > candidates[b].worth
+    or (candidates[a].worth == candidates[b].worth and a < b)
 }
 
 // Returns `start`, and every open candidate that a chain of open rivals leads to from it.

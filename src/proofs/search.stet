@@ -139,6 +139,48 @@ proof fn leaving_pivot(
   }
 }
 
+// Whether whatever is best among those kept is best among the whole.
+spec fn has_the_best_of(candidates: [Candidate], kept: [Size], whole: [Size]) -> Bool {
+  every choice: Choice {
+    if solves(candidates, kept, choice) { solves(candidates, whole, choice) }
+  }
+}
+
+// A set that has the loser is no better than the same set with the winner in its place.
+proof fn leaving_outdone(
+  candidates: [Candidate],
+  group: List<Size>,
+  others: List<Size>,
+  loser: Size,
+  winner: Size,
+) {
+  require is_mutual(candidates), loser < candidates.size, are_rivals(candidates, loser, winner)
+  require every at: Size { others.has(at) == (group.has(at) and at != loser) }
+  require others.has(winner), candidates[winner].worth >= candidates[loser].worth
+  require every at in others {
+    if are_rivals(candidates, winner, at) { are_rivals(candidates, loser, at) }
+  }
+
+  claim every best: Choice {
+    if solves(candidates, others, best) { solves(candidates, group, best) }
+  } by {
+    if group.has(loser) {
+      leaving_pivot(candidates, group, loser, others, best)
+      prove every other: List<Size> {
+        if has_no_rivals(candidates, other) and other.has(loser) {
+          is_at_most(candidates, group, other, best.worth, best.members.size)
+        }
+      } by {
+        swapped = others.filter(at => at == winner or other.has(at))
+        prove has_no_rivals(candidates, swapped)
+        rest = others.filter(at => at != winner)
+        adds_pivot(candidates, loser, group, other, rest, other)
+        adds_pivot(candidates, winner, others, swapped, rest, other)
+      }
+    }
+  }
+}
+
 // If a candidate had no rival in the best set, adding it would make a larger set that's worth no
 // less.
 proof fn loses_to_a_rival(candidates: [Candidate], open: List<Size>, best: [Size], loser: Size) {
