@@ -3,6 +3,7 @@
 part proofs/search
 
 import bitset { BitSet }
+import ./stages
 
 // Candidates are known by their positions in a list. Rivalry has to be mutual.
 pub data Candidate { worth: Int, rivals: List<Size> } where worth >= 0
@@ -84,7 +85,7 @@ pub fn best_set(candidates: [Candidate], eligible: [Size]) -> List<Size> {
     loses_to_a_rival(candidates, eligible, result, at)
   }
 
-  var search = Search { candidates }
+  var search = Search { candidates, stages: stages.plan(candidates, eligible) }
   search.best_among(eligible).members
 }
 
@@ -117,7 +118,7 @@ fn Choice.joined(self, other: Choice) -> Choice {
   Choice { worth: @worth + other.worth, members: (@members + other.members).sorted() }
 }
 
-type Search { candidates: [Candidate], solved: Map<List<Size>, Choice> = Map() }
+type Search { candidates: [Candidate], stages: List<Int>, solved: Map<List<Size>, Choice> = Map() }
   claim is_mutual(@candidates)
   claim every group, choice in @solved { solves(@candidates, group, choice) }
 
@@ -157,10 +158,11 @@ fn Search.best_by_trial(edit self, group: [Size]) -> Choice {
   claim @candidates == old @candidates
   claim solves(@candidates, group, result)
 
-  // Deciding the most contested candidate first breaks the group up soonest.
+  // Within a stage, deciding the most contested candidate first breaks the group up soonest.
   in_group = BitSet.of(group)
-  pivot = group.max_by(at => @candidates[at].rivals.count(rival => in_group.has(rival)))
-    else panic("a group is never empty")
+  pivot = group.max_by(
+    at => (@stages[at], @candidates[at].rivals.count(rival => in_group.has(rival)))
+  ) else panic("a group is never empty")
   others = group.filter(at => at != pivot)
   friends = others.filter(at => not @candidates[pivot].rivals.has(at))
   alone = Choice { worth: @candidates[pivot].worth, members: [pivot] }

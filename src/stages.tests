@@ -1,0 +1,17 @@
+fn planned(rivals: [List<Size>], open: [Size]) -> List<Int> {
+  plan(rivals.map(listed => Candidate { worth: 1, rivals: listed }), open)
+}
+
+expect plan([], []) == []
+
+test "candidates that all clash with each other share a stage" {
+  expect planned([[1, 2], [0, 2], [0, 1]], [0, 1, 2]) == [1, 1, 1]
+}
+
+test "the candidate that holds the others together is in the highest stage" {
+  expect planned([[3], [3], [3], [0, 1, 2]], [0, 1, 2, 3]) == [1, 2, 3, 3]
+}
+
+test "a candidate that isn't open links nobody" {
+  expect planned([[3], [3], [3], [0, 1, 2]], [0, 1, 2]) == [1, 2, 3, 0]
+}
