@@ -129,7 +129,7 @@ fn Search.best_among(edit self, open: [Size]) -> Choice {
   claim solves(@candidates, open, result)
 
   start = open.first() else return Choice {}
-  linked = linked_to(start, @candidates, open)
+  linked = BitSet.of(linked_to(start, @candidates, open))
   group = open.filter(at => linked.has(at))
   rest = open.filter(at => not linked.has(at))
   in_group = @best_in_group(group)
@@ -219,15 +219,15 @@ fn linked_to(start: Size, candidates: [Candidate], open: [Size]) -> List<Size> {
     }
   }
 
-  var linked: List<Size> = [start], waiting = Set.of(open), visited = 0
-  _ = waiting.swap_remove(start)
+  var linked: List<Size> = [start], waiting = BitSet.of(open), visited = 0
+  waiting.remove(start)
   while visited < linked.size {
     member = linked[visited]
     for done, rival in candidates[member].rivals {
       invariant every at in open { waiting.has(at) or linked.has(at) }
       invariant every seen in candidates[member].rivals[..done] { not waiting.has(seen) }
 
-      if waiting.swap_remove(rival) { linked.push(rival) }
+      if waiting.remove(rival) { linked.push(rival) }
     }
 
     visited += 1
