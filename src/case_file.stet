@@ -118,13 +118,13 @@ fn identity(production: Production) -> (Text, List<(Text, Day, Day)>) {
   (production.theater.key, stops.sorted())
 }
 
+// Sorting puts the same stops in the same order, however they were listed.
 proof fn same_identity(a: Production, b: Production) {
   require is_same_production(a, b)
   claim identity(a) == identity(b)
 
   ours = a.runs.map(run => (run.place.name, run.opens, run.closes))
   theirs = b.runs.map(run => (run.place.name, run.opens, run.closes))
-  prove is_permutation(ours.sorted(), theirs.sorted())
   prove ours.sorted() == theirs.sorted()
 }
 

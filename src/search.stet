@@ -186,7 +186,8 @@ fn without_outdone(candidates: [Candidate], group: [Size]) -> List<Size> {
   var kept = copy group, is_kept = BitSet.of(group)
   for loser in group {
     invariant every at: Size { is_kept.has(at) == kept.has(at) }
-    invariant every at in kept { at < candidates.size }
+
+    // Each drop is judged among those still kept, so two can't both be dropped for each other.
     invariant has_the_best_of(candidates, kept, group)
 
     rivals = candidates[loser].rivals

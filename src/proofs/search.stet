@@ -165,6 +165,7 @@ proof fn leaving_outdone(
     if solves(candidates, others, best) { solves(candidates, group, best) }
   } by {
     if group.has(loser) {
+      // The sets without the loser have been weighed, which leaves those that have it.
       leaving_pivot(candidates, group, loser, others, best)
       prove every other: List<Size> {
         if has_no_rivals(candidates, other) and other.has(loser) {
