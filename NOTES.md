@@ -26,7 +26,7 @@ None.
 - Choices that clash with each other are settled first, as if they were the only requests, so an unmarked request never decides between them, even in a tie.
 - A choice that doesn't get its dates keeps no other request from getting its own.
 - "Our choice." is only printed under "Licenses to offer", and not for a request that's pending, turned down or counteroffered.
-- The search is exact, and has no limit on its size or its time.
+- The search is exact, and has no limit on its size or its time. A season of 150 single runs should take under a second, however long their free periods are, and one of 200 a few seconds at most.
 - A shared opening day destroys a premiere, within that premiere's territory.
 - A right in force blocks the request of any other theater that it isn't declined for, whatever its dates, if one of its runs is in the right's territory, or has an exclusive area that shares one of the case's places with it. A premiere alone, billed outside the territory, isn't blocked.
 - `declined_for` belongs to one right, so a holder's other rights still block a listed theater. A blank name in it is refused, as it is anywhere.

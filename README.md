@@ -126,7 +126,7 @@ The claims are in src/settlement.stet, src/atlas.stet and src/case_file.stet, an
 
 **Where the proofs stop.**
 
-- Apart from that last one, they start at a `Case` and end at a `Settlement`, and don't rule out a panic or a search that takes too long.
+- Apart from the one about the file, they start at a `Case` and end at a `Settlement`. They don't rule out a panic or a search that takes too long.
 - They take your places, distances and `unlisted_farther_than` as true. A wrong or forgotten distance can still break an exclusivity or get past a right.
 - They only know the places that you list. If an exclusive radius overlaps a holder's territory where you've listed no place, the holder isn't asked.
 - They rely on Stet's `unicode.name_key` to say which names match.
@@ -146,4 +146,4 @@ The claims are in src/settlement.stet, src/atlas.stet and src/case_file.stet, an
 
 src/model.tests also compares whole settlements with a model that tries every set of requests and every day.
 
-The search is exact and has no limit, so it can take exponential time. Nine theaters are settled at once. In generated cases, 100 single runs or 80 tours took under a second. In one crowded season, 150 single runs took up to 23 seconds, 200 took two minutes and 2.6 GB, and 100 four-stop tours took 30 seconds and over 600 MB. The length of a free period costs nothing, but their number does: 150 runs with 1,000 periods each took up to 0.4 seconds and 300 MB. Signed licenses are compared pair by pair, so 2,000 took under 0.1 seconds and 20,000 about 4.
+The search is exact and has no limit, so it can take exponential time. Nine theaters are settled at once. Of 1,000 generated seasons of 150 single runs, half took 0.02 seconds or less and the slowest 0.4. Crowded seasons of 200 took up to 0.2. test/seasons.py, which needs Python 3, holds some sixty of them to their time. More crowding can still be slow: 300 single runs within eight months took 28 seconds and 1.2 GB, and 100 four-stop tours took from 0.1 seconds to 7, when all of them played on the same days. The length of a free period costs nothing, but their number does: 150 runs with 1,000 periods each took up to 0.4 seconds and 300 MB. Signed licenses are compared pair by pair, so 2,000 took under 0.1 seconds and 20,000 about 4.
