@@ -576,6 +576,11 @@ pub proof fn no_offer_is_shown_to_trespass(case: Case) {
   }
 
   prove if settle(case) returns settled {
+    case.licensed.all(license => is_on_atlas(license, case.atlas))
+      and settled.decisions.all(decision => is_on_atlas(decision.request, case.atlas))
+  }
+
+  prove if settle(case) returns settled {
     every rival in going_ahead(case, settled.decisions) { is_on_atlas(rival, case.atlas) }
   }
 
@@ -659,7 +664,14 @@ pub proof fn nobody_gets_what_it_ruled_out(case: Case) {
     }
   } by {
     if settle(case) returns settled {
-      alternatives.workable_is_acceptable(going_ahead(case, settled.decisions), case.today)
+      ahead = going_ahead(case, settled.decisions)
+      alternatives.workable_is_acceptable(ahead, case.today)
+      prove every decision in settled.decisions {
+        if decision.verdict is :turned_down(refusal) | :pending(_, some(refusal))
+            and refusal.nearest is some(found) {
+          alternatives.is_workable(found, decision.request, ahead, case.today)
+        }
+      }
     }
   }
 }
