@@ -1,5 +1,8 @@
-// These tests run the real main on a simulated machine.
+// These tests run the real main on a simulated machine. Those here are about its options, its input
+// and its exit codes. The rest are in command/, in a file for each subject.
+import json
 import server/scenarios { CommandResult, run_command }
+import ./command/example as examples { CaseFile }
 
 const example: [u8] = embed "../examples/nine-theaters.json"
 const example_report: [u8] = embed "../examples/nine-theaters.txt"
@@ -8,18 +11,32 @@ fn with_tool(scene: fn()) {
   scenarios.run(main, autostart: false, files: [("case.json", example)], scene)
 }
 
+pub fn run_on(case: CaseFile, today: Str = "2027-01-08") -> CommandResult {
+  var ended = CommandResult {}
+  with_tool(() => {
+    ended = run_command("- --today {today}", input: json.encode(case))
+  })
+
+  ended
+}
+
+const rank_chars = ascii_set(" 0123456789.")
+
+// The first word of each theater's name, in the section that has this title.
+pub fn names_under(title: Str, printed: Str) -> List<Text> {
+  rest = printed.cut_text("\n{title}\n").1 else panic("the report has no such title")
+  var names = List<Text>()
+  for line in rest.cut_text("\n\n").0.lines() {
+    if line.contains(", guarantee ") { names.push(line.trim_chars(rank_chars).cut(' ').0) }
+  }
+
+  names
+}
+
 test "nine theaters ask for the same play" with scenarios {
   with_tool(() => {
     expect run_command("case.json --today 2027-01-08")
       == CommandResult { stdout: example_report.utf8_lossy() }
-  })
-}
-
-test "the pending request is offered on the day after the right expires" with scenarios {
-  with_tool(() => {
-    expect run_command("case.json --today 2027-03-01").stdout.contains("Pending\n  Bowery")
-    after = run_command("case.json --today 2027-03-02").stdout
-    expect after.contains("1. Bowery Playhouse") and after.contains("Pending\n  None\n")
   })
 }
 
@@ -70,81 +87,6 @@ const hudsons_right = `
     {"holder": "Hudson Workshop", "territory": {"around": ["New York", 50]}, "expires": "2027-03-01"}
   ],
   `
-
-// Elm City's radius just takes in New York, where Hudson has its right and wants a run.
-const next_door = hudsons_right + `
-  "requests": [
-    {"theater": "Elm City Stage", "guarantee": 15000, "runs": [
-      {"place": "New Haven", "opens": "2027-10-01", "closes": "2027-10-31",
-       "exclusive": {"radius": 80, "days_after": 180}}
-    ]},
-    {"theater": "Hudson Workshop", "guarantee": 10000, "runs": [
-      {"place": "New York", "opens": "2027-11-05", "closes": "2027-11-28"}
-    ]}
-  ]
-  `
-
-test "a holder is asked about an exclusivity that reaches into its territory" with scenarios {
-  today = each("2027-01-08", "2027-03-01")
-  report = """
-    As of {today}
-
-    Licenses to offer, guaranteeing 0.00 in all
-      None
-
-    Holders to ask first
-      Hudson Workshop, whose right in New York lasts through 2027-03-01, about Elm City Stage
-
-    Pending
-      Elm City Stage, guarantee 15,000.00
-        New Haven, 2027-10-01 to 2027-10-31
-          exclusive in New York, New Haven, from 0 days before to 180 days after
-        Waits for Hudson Workshop. Its dates are held.
-
-    Turned down
-      Hudson Workshop, guarantee 10,000.00
-        New York, 2027-11-05 to 2027-11-28
-        Its run in New York would break the exclusivity of the run in New Haven by Elm City Stage (still pending).
-        Nearest workable dates, 59 days earlier:
-          New York, 2027-09-07 to 2027-09-30
-
-    Counteroffers, guaranteeing 10,000.00 in all
-      Hudson Workshop, guarantee 10,000.00
-        New York, 2027-09-07 to 2027-09-30
-        Send now: 59 days earlier.
-
-    """
-
-  with_tool(() => {
-    expect settle_on(today, on_example_map(next_door)) == CommandResult { stdout: report }
-  })
-}
-
-test "nobody is asked about a premiere next door, or a radius that stops short" with scenarios {
-  fields = next_door.replace(
-    `"exclusive": {"radius": 80`,
-    `"premiere": "world", "exclusive": {"radius": 79`,
-  )
-  with_tool(() => {
-    printed = settle_on("2027-01-08", on_example_map(fields)).stdout
-    expect printed.contains("guaranteeing 25,000.00 in all")
-    expect printed.contains("Holders to ask first\n  None\n")
-  })
-}
-
-test "the exclusivity next door is offered once the right has ended" with scenarios {
-  declined = next_door.replace(`"expires"`, `"declined": true, "expires"`)
-  with_tool(() => {
-    for printed in [
-      settle_on("2027-03-02", on_example_map(next_door)).stdout,
-      settle_on("2027-01-08", on_example_map(declined)).stdout,
-    ] {
-      expect printed.contains("guaranteeing 15,000.00 in all\n  1. Elm City Stage")
-      expect printed.contains("Holders to ask first\n  None\n")
-      expect printed.contains("Turned down\n  Hudson Workshop")
-    }
-  })
-}
 
 fn without_chicago_to_milwaukee(input: Str) -> Text {
   input.replace(`["Chicago", "Milwaukee", 92],`, "")
@@ -473,23 +415,11 @@ test "a signed license's limits change nothing" with scenarios {
 }
 
 const example_text: Text = example.utf8_lossy()
-const rank_chars = ascii_set(" 0123456789.")
 
 fn report_choosing(theaters: [Str], input: Str = example_text) -> Text {
   var marked: Text = input
   for theater in theaters { marked = with_field(marked, theater, `"our_choice": true`) }
   settle_on("2027-01-08", marked).stdout
-}
-
-// The first word of each theater's name, in the section that has this title.
-fn names_under(title: Str, printed: Str) -> List<Text> {
-  rest = printed.cut_text("\n{title}\n").1 else panic("the report has no such title")
-  var names = List<Text>()
-  for line in rest.cut_text("\n\n").0.lines() {
-    if line.contains(", guarantee ") { names.push(line.trim_chars(rank_chars).cut(' ').0) }
-  }
-
-  names
 }
 
 test "our choice is offered, and those that lose to it get the usual answers" with scenarios {
@@ -670,87 +600,6 @@ test "offers that were moved to licensed keep their promises when a theater says
 fn example_and(request: Str) -> Text {
   start = example_text.trim_end().trim_suffix("}").trim_end().trim_suffix("]")
   "{start}, {request}]}"
-}
-
-const village_stage = `
-  {"theater": "Village Stage", "guarantee": 3000, "runs": [
-    {"place": "New York", "opens": "2029-03-02", "closes": "2029-03-11"}
-  ]}
-  `
-
-// Hudson's right blocks both Bowery and Village Stage, unless these fields of it say otherwise.
-fn after_hudsons_answer(fields: Str) -> Text {
-  with_field(example_and(village_stage), "Hudson Workshop", fields)
-}
-
-const ask_hudson = "  Hudson Workshop, whose right in New York lasts through 2027-03-01, about"
-
-test "a holder that passes on one theater is still asked about the other" with scenarios {
-  input = after_hudsons_answer(`"declined_for": ["bowery playhouse"]`)
-  with_tool(() => {
-    printed = settle_on("2027-01-08", input).stdout
-    expect printed.contains("guaranteeing 77,500.00 in all\n  1. Bowery Playhouse")
-    expect printed.contains("""
-      Holders to ask first
-      {ask_hudson} Village Stage
-
-      Pending
-        Village Stage, guarantee 3,000.00
-          New York, 2029-03-02 to 2029-03-11
-          Waits for Hudson Workshop. Its dates are held.
-
-      Turned down
-      """)
-  })
-}
-
-test "a right that's declined for no theater that's asking blocks them all" with scenarios {
-  input = after_hudsons_answer(each(`"declined_for": ["Bowery"]`, `"declined_for": []`))
-  with_tool(() => {
-    printed = settle_on("2027-01-08", input).stdout
-    expect printed.contains("Licenses to offer, guaranteeing 52,500.00 in all")
-    expect names_under("Pending", printed) == ["Bowery", "Village"]
-    expect printed == settle_on("2027-01-08", example_and(village_stage)).stdout
-  })
-}
-
-test "a right that's declined outright has ended for everyone" with scenarios {
-  input = after_hudsons_answer(`"declined_for": ["bowery playhouse"], "declined": true`)
-  with_tool(() => {
-    printed = settle_on("2027-01-08", input).stdout
-    expect printed.contains("Licenses to offer, guaranteeing 80,500.00 in all")
-    expect printed.contains("Pending\n  None\n")
-  })
-}
-
-test "a declined_for that isn't a list of names is a mistake" with scenarios {
-  value = each("true", `"Bowery Playhouse"`, `[" "]`)
-  with_tool(() => {
-    ended = settle_on("2027-01-08", after_hudsons_answer("\"declined_for\": {value}"))
-    expect ended.exit_code == 1 and ended.stdout == "" and ended.stderr.contains("declined_for")
-  })
-}
-
-test "a theater that one holder has passed on still waits for another" with scenarios {
-  gothams_right = `
-    {"holder": "Gotham Rep", "territory": {"around": ["New York", 10]},
-     "declined_for": ["Village Stage"]}
-    `
-  input = after_hudsons_answer(`"declined_for": ["bowery playhouse"]`)
-    .replace(`"2027-03-01"}`, `"2027-03-01"},` + gothams_right)
-  with_tool(() => {
-    printed = settle_on("2027-01-08", input).stdout
-    expect printed.contains("Licenses to offer, guaranteeing 52,500.00 in all")
-    expect printed.contains("""
-      Holders to ask first
-        Gotham Rep, whose right in New York doesn't expire, about Bowery Playhouse
-      {ask_hudson} Village Stage
-
-      Pending
-      """)
-    expect printed.contains("Waits for Gotham Rep. Its dates are held.\n  Village Stage")
-    expect printed.contains("2029-03-11\n    Waits for Hudson Workshop. Its dates are held.\n")
-  })
 }
 
 // Lakefront's license keeps both from their dates, and only one of them can have late January.
