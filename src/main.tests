@@ -20,6 +20,11 @@ pub fn run_on(case: CaseFile, today: Str = "2027-01-08") -> CommandResult {
   ended
 }
 
+// The report's last section, without its last newline.
+pub fn counteroffers_in(printed: Str) -> Str {
+  printed.split_text("\n\n").list().last()?.trim_suffix("\n") else panic("a split has a part")
+}
+
 const rank_chars = ascii_set(" 0123456789.")
 
 // The first word of each theater's name, in the section that has this title.
@@ -185,15 +190,6 @@ test "signed licenses that don't clash get no warning, even after they've closed
   })
 }
 
-// The report's last section, without its last newline.
-fn counteroffers_in(printed: Str) -> Str {
-  printed.split_text("\n\n").list().last()?.trim_suffix("\n") else panic("a split has a part")
-}
-
-fn report_on(fields: Str, today: Str = "2027-01-08") -> Text {
-  settle_on(today, on_example_map(fields)).stdout
-}
-
 // Adds a field to the object that has this value.
 fn with_field(input: Str, beside: Str, field: Str) -> Text {
   input.replace(": \"{beside}\"", ": \"{beside}\", {field}")
@@ -205,214 +201,6 @@ const lakefronts_request = `
      "exclusive": {"radius": 100, "days_before": 60, "days_after": 90}}
   ]}
   `
-
-const lakeside = `"requests": [` + lakefronts_request + "," + `
-    {"theater": "Sheridan Road Studio", "guarantee": 1500, "runs": [
-      {"place": "Evanston", "opens": "2027-12-10", "closes": "2027-12-19"}
-    ]},
-    {"theater": "Cream City Players", "guarantee": 4000, "runs": [
-      {"place": "Milwaukee", "opens": "2027-12-03", "closes": "2027-12-19",
-       "exclusive": {"radius": 80, "days_after": 30}}
-    ]}
-  ]
-  `
-
-const lakeside_counteroffers = """
-  Counteroffers, guaranteeing 5,500.00 in all
-    Cream City Players, guarantee 4,000.00
-      Milwaukee, 2028-01-16 to 2028-02-01
-        exclusive in Evanston, Milwaukee, from 0 days before to 30 days after
-      Send now: 44 days later.
-    Sheridan Road Studio, guarantee 1,500.00
-      Evanston, 2028-03-03 to 2028-03-12
-      Send now: 84 days later.
-      Makes way for Cream City Players.
-  """
-
-test "two suggestions may clash, but the smaller counteroffer makes way" with scenarios {
-  with_tool(() => {
-    printed = report_on(lakeside)
-    expect printed.contains("guaranteeing 18,000.00 in all\n  1. Lakefront Rep")
-    expect printed.contains("37 days later:\n      Evanston, 2028-01-16")
-    expect printed.contains("44 days later:\n      Milwaukee, 2028-01-16")
-    expect counteroffers_in(printed) == lakeside_counteroffers
-  })
-}
-
-test "between equal guarantees, the one that's listed first has the first turn" with scenarios {
-  with_tool(() => {
-    section = counteroffers_in(report_on(lakeside.replace("1500", "4000")))
-    expect section.contains("Send now: 37 days later.\n  Cream City Players")
-    expect section.ends_with("Send now: 54 days later.\n    Makes way for Sheridan Road Studio.")
-  })
-}
-
-test "the report has no counteroffers if nobody gets a turn" with scenarios {
-  with_tool(() => {
-    expect report_on(`"requests": [` + lakefronts_request + "]").ends_with("Turned down\n  None\n")
-  })
-}
-
-test "a weekday and free periods limit both the suggestion and the counteroffer" with scenarios {
-  weekly = with_field(lakeside, "Cream City Players", `"same_weekday": true`)
-  free = `"free": [["2028-02-11", "2028-02-20"], ["2028-02-01", "2028-02-10"]]`
-  in_february = with_field(weekly, "Milwaukee", free)
-  with_tool(() => {
-    var printed = report_on(weekly)
-    expect printed.contains("Nearest workable dates, 49 days later:\n      Milwaukee")
-    expect printed.contains("Send now: 49 days later.\n  Sheridan Road Studio")
-    expect printed.ends_with("Send now: 89 days later.\n    Makes way for Cream City Players.\n")
-
-    printed = report_on(in_february)
-    expect counteroffers_in(printed).contains("Milwaukee, 2028-02-04 to 2028-02-20")
-    expect printed.contains("Send now: 63 days later.\n  Sheridan Road Studio")
-    expect printed.ends_with("Send now: 37 days later.\n")
-
-    printed = report_on(in_february.replace("2028-02-20", "2028-02-19"))
-    expect printed.contains("""
-          No dates would work on these terms.
-
-      Counteroffers, guaranteeing 1,500.00 in all
-        Cream City Players, guarantee 4,000.00
-          No dates are left.
-        Sheridan Road Studio
-      """)
-  })
-}
-
-const three_premieres = `
-  "requests": [
-    {"theater": "Elm City Stage", "guarantee": 15000, "runs": [
-      {"place": "New Haven", "opens": "2027-10-01", "closes": "2027-10-31", "premiere": "world"}
-    ]},
-    {"theater": "Puget Theater", "guarantee": 12000, "runs": [
-      {"place": "Seattle", "opens": "2028-02-04", "closes": "2028-03-05", "premiere": "world"}
-    ]},
-    {"theater": "Open Road Company", "guarantee": 7500, "runs": [
-      {"place": "Portland", "opens": "2028-03-10", "closes": "2028-03-26", "premiere": "world"}
-    ]}
-  ]
-  `
-
-test "a lesser premiere is only counteroffered once" with scenarios {
-  with_tool(() => {
-    printed = report_on(three_premieres)
-    expect printed.contains("guaranteeing 15,000.00 in all\n  1. Elm City Stage")
-    expect counteroffers_in(printed) == """
-      Counteroffers, guaranteeing 19,500.00 in all
-        Puget Theater, guarantee 12,000.00
-          Seattle, 2028-02-04 to 2028-03-05, regional premiere
-          Send now: on the same dates, with a lesser billing.
-        Open Road Company, guarantee 7,500.00
-          Portland, 2028-03-10 to 2028-03-26
-          Send now: on the same dates, with a lesser billing.
-          Makes way for Puget Theater.
-      """
-  })
-}
-
-test "a theater that keeps its billing leaves the lesser premiere to the next" with scenarios {
-  with_tool(() => {
-    printed = report_on(with_field(three_premieres, "Puget Theater", `"same_billing": true`))
-    expect printed.contains("No dates would work on these terms.\n  Open Road Company")
-    expect counteroffers_in(printed) == """
-      Counteroffers, guaranteeing 7,500.00 in all
-        Puget Theater, guarantee 12,000.00
-          No dates are left.
-        Open Road Company, guarantee 7,500.00
-          Portland, 2028-03-10 to 2028-03-26, regional premiere
-          Send now: on the same dates, with a lesser billing.
-      """
-  })
-}
-
-test "a counteroffer waits for a holder until the right ends" with scenarios {
-  fields = `
-    "rights": [
-      {"holder": "Lakefront Rep", "territory": {"around": ["Milwaukee", 10]}, "expires": "2027-03-01"}
-    ],
-    `
-    + lakeside
-  waiting = lakeside_counteroffers
-    .replace("Send now: 44", "Waits for Lakefront Rep: 44")
-    .replace("5,500.00", "1,500.00")
-  with_tool(() => {
-    expect counteroffers_in(report_on(fields)) == waiting
-    expect counteroffers_in(report_on(fields, "2027-03-02")) == lakeside_counteroffers
-  })
-}
-
-fn example_with_boise_free_until(last_day: Str) -> Text {
-  var input = with_field(example.utf8_lossy(), "Chicago", `"free": []`)
-  input = with_field(input, "Boise", "\"free\": [[\"2028-02-01\", \"{last_day}\"]]")
-  with_field(input, "Portland", `"free": [["2028-02-20", "9999-12-31"]]`)
-}
-
-test "a tour moves only when each stop is free, and the offers stay as they were" with scenarios {
-  offers = example_report.utf8_lossy().cut_text("Turned down").0
-  with_tool(() => {
-    var printed = settle_on("2027-01-08", example_with_boise_free_until("2028-02-29")).stdout
-    expect printed.starts_with(offers)
-    expect printed.contains("Nearest workable dates, 23 days later:\n      Boise")
-    expect counteroffers_in(printed) == """
-      Counteroffers, guaranteeing 7,500.00 in all
-        Lakefront Rep, guarantee 18,000.00
-          No dates are left.
-        Open Road Company, guarantee 7,500.00
-          Boise, 2028-02-13 to 2028-02-15
-          Portland, 2028-02-20 to 2028-02-29
-          Send now: 23 days later.
-      """
-
-    printed = settle_on("2027-01-08", example_with_boise_free_until("2028-02-14")).stdout
-    expect counteroffers_in(printed) == """
-      Counteroffers, guaranteeing 0.00 in all
-        Lakefront Rep, guarantee 18,000.00
-          No dates are left.
-        Open Road Company, guarantee 7,500.00
-          No dates are left.
-      """
-
-    expect settle_on("2027-01-08", example_with_boise_free_until("2028-01-31")) == CommandResult {
-      exit_code: 1,
-      stderr: "stagings: Open Road Company: a free period in Boise ends before it starts\n",
-    }
-  })
-}
-
-const after_north_star = `
-  "licensed": [
-    {"theater": "North Star Ensemble", "runs": [
-      {"place": "Minneapolis", "opens": "2027-11-05", "closes": "2027-11-28"}
-    ]}
-  ],
-  "requests": [
-    {"theater": "Cream City Players", "guarantee": 4000, "runs": [
-      {"place": "Milwaukee", "opens": "2027-11-12", "closes": "2027-11-28", "premiere": "regional",
-       "free": [["2027-11-01", "2027-11-11"]]}
-    ]}
-  ]
-  `
-
-test "a counteroffer keeps its premiere while any dates allow that" with scenarios {
-  with_tool(() => {
-    printed = report_on(after_north_star)
-    expect printed.contains("With a lesser billing, on the same dates:")
-    expect printed.ends_with("2027-11-20, regional premiere\n    Send now: 8 days earlier.\n")
-    expect report_on(after_north_star, "2027-11-05")
-      .ends_with("2027-11-28\n    Send now: on the same dates, with a lesser billing.\n")
-  })
-}
-
-test "a signed license's limits change nothing" with scenarios {
-  today = each("2027-01-08", "2027-11-05")
-  flags = `"same_weekday": true, "same_billing": true`
-  flagged = with_field(after_north_star, "North Star Ensemble", flags)
-  with_tool(() => {
-    expect report_on(with_field(flagged, "Minneapolis", `"free": []`), today)
-      == report_on(after_north_star, today)
-  })
-}
 
 const example_text: Text = example.utf8_lossy()
 

@@ -39,6 +39,9 @@ pub const tanner_street: Entry = request_from("Tanner Street Theatre")
 pub const north_star: Entry = request_from("North Star Ensemble")
 pub const sheridan_road: Entry = request_from("Sheridan Road Studio")
 
+// Without its world premiere, only its exclusivity is in anyone's way.
+pub const unbilled_lakefront: Entry = lakefront.set_run(`"premiere": null`)
+
 fn request_from(theater: Str) -> Entry {
   example.requests.first_where(request => request.tree.at("theater").as_text() == theater)
     else panic("the example has no such theater")
