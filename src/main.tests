@@ -190,165 +190,7 @@ test "signed licenses that don't clash get no warning, even after they've closed
   })
 }
 
-// Adds a field to the object that has this value.
-fn with_field(input: Str, beside: Str, field: Str) -> Text {
-  input.replace(": \"{beside}\"", ": \"{beside}\", {field}")
-}
-
-const lakefronts_request = `
-  {"theater": "Lakefront Rep", "guarantee": 18000, "runs": [
-    {"place": "Chicago", "opens": "2027-09-10", "closes": "2027-10-17",
-     "exclusive": {"radius": 100, "days_before": 60, "days_after": 90}}
-  ]}
-  `
-
 const example_text: Text = example.utf8_lossy()
-
-fn report_choosing(theaters: [Str], input: Str = example_text) -> Text {
-  var marked: Text = input
-  for theater in theaters { marked = with_field(marked, theater, `"our_choice": true`) }
-  settle_on("2027-01-08", marked).stdout
-}
-
-test "our choice is offered, and those that lose to it get the usual answers" with scenarios {
-  with_tool(() => {
-    printed = report_choosing(["Lakefront Rep"])
-    expect names_under("Licenses to offer, guaranteeing 51,500.00 in all", printed)
-      == ["Lakefront", "Tanner", "Puget", "North", "Sheridan"]
-    expect printed.count("Our choice.") == 1
-    expect printed.contains("""
-        1. Lakefront Rep, guarantee 18,000.00
-          Chicago, 2027-09-10 to 2027-10-17, world premiere
-            exclusive in Chicago, Evanston, Milwaukee, from 60 days before to 90 days after
-          Our choice.
-        2. Tanner
-      """)
-
-    rival = "the world premiere in Chicago by Lakefront Rep (offered)."
-    expect names_under("Turned down", printed) == ["Elm", "Cream", "Open"]
-    expect printed.contains("Its world premiere in New Haven would be lost to {rival}")
-    expect printed.contains("Its run in Milwaukee would break the exclusivity of {rival}")
-
-    expect names_under("Counteroffers, guaranteeing 26,500.00 in all", printed)
-      == ["Elm", "Open", "Cream"]
-    expect printed.contains(
-      "New Haven, 2027-10-01 to 2027-10-31, regional premiere\n      exclusive"
-    )
-    expect printed.contains("Send now: on the same dates, with a lesser billing.\n  Open Road")
-    expect printed.contains("Send now: 15 days later.\n  Cream City")
-    expect printed.ends_with("Send now: 44 days later.\n")
-  })
-}
-
-test "a tour is marked once, after its last stop" with scenarios {
-  with_tool(() => {
-    printed = report_choosing(["Open Road Company"])
-    expect names_under("Licenses to offer, guaranteeing 48,000.00 in all", printed)
-      == ["Elm", "Tanner", "Open", "North", "Cream", "Sheridan"]
-    expect printed.count("Our choice.") == 1
-    expect printed.contains("    Portland, 2028-01-28 to 2028-02-06\n    Our choice.\n")
-    expect names_under("Turned down", printed) == ["Lakefront", "Puget"]
-    expect printed.contains("""
-          Seattle, 2028-01-20 to 2028-02-19, regional premiere
-            exclusive in Seattle, from 30 days before to 30 days after
-          Send now: 15 days earlier.
-      """)
-  })
-}
-
-test "a choice that guarantees nothing is offered, and is ranked last" with scenarios {
-  with_tool(() => {
-    printed = report_choosing(["Open Road Company"], example_text.replace("7500", "0"))
-    expect names_under("Licenses to offer, guaranteeing 40,500.00 in all", printed)
-      == ["Elm", "Tanner", "North", "Cream", "Sheridan", "Open"]
-  })
-}
-
-test "several requests can be our choice" with scenarios {
-  with_tool(() => {
-    printed = report_choosing(["Lakefront Rep", "Open Road Company"])
-    expect names_under("Licenses to offer, guaranteeing 47,000.00 in all", printed)
-      == ["Lakefront", "Tanner", "Open", "North", "Sheridan"]
-    expect printed.count("Our choice.") == 2
-    expect names_under("Counteroffers, guaranteeing 31,000.00 in all", printed)
-      == ["Elm", "Puget", "Cream"]
-  })
-}
-
-test "marking a request that's offered anyway only adds its line" with scenarios {
-  last_run = "    Evanston, 2028-04-07 to 2028-04-16\n"
-  with_tool(() => {
-    expect report_choosing(["Sheridan Road Studio"])
-      == example_report.utf8_lossy().replace(last_run, "{last_run}    Our choice.\n")
-  })
-}
-
-test "a mark of false changes nothing, and one of \"yes\" is a mistake" with scenarios {
-  unmarked = example_text.replace(`"runs"`, `"our_choice": false, "runs"`)
-  mistaken = with_field(example_text, "Sheridan Road Studio", `"our_choice": "yes"`)
-  with_tool(() => {
-    expect settle_on("2027-01-08", unmarked)
-      == CommandResult { stdout: example_report.utf8_lossy() }
-    ended = settle_on("2027-01-08", mistaken)
-    expect ended.exit_code == 1 and ended.stdout == "" and ended.stderr.contains("our_choice")
-  })
-}
-
-const within_lakefronts_radius = `"requests": [` + lakefronts_request + "," + `
-    {"theater": "Sheridan Road Studio", "guarantee": 1500, "runs": [
-      {"place": "Evanston", "opens": "2027-10-01", "closes": "2027-10-10"}
-    ]},
-    {"theater": "Cream City Players", "guarantee": 4000, "runs": [
-      {"place": "Milwaukee", "opens": "2027-12-03", "closes": "2027-12-19"}
-    ]}
-  ]
-  `
-
-test "a request is offered once our choice displaces its only rival" with scenarios {
-  input = on_example_map(within_lakefronts_radius)
-  with_tool(() => {
-    var printed = report_choosing([], input)
-    expect names_under("Licenses to offer, guaranteeing 18,000.00 in all", printed) == ["Lakefront"]
-
-    printed = report_choosing(["Sheridan Road Studio"], input)
-    expect names_under("Licenses to offer, guaranteeing 5,500.00 in all", printed)
-      == ["Cream", "Sheridan"]
-    expect counteroffers_in(printed).contains("Chicago, 2027-05-26 to 2027-07-02\n")
-    expect printed.ends_with("Send now: 107 days earlier.\n")
-  })
-}
-
-// The example, with its first request moved to `licensed`.
-fn example_with_lakefront_signed() -> Text {
-  (start, some(requests)) = example_text.cut_text(`"requests": [`) else panic("it has requests")
-  (first, some(others)) = requests.cut_text("]},") else panic("it has more than one")
-  start + `"licensed": [` + first + `]}], "requests": [` + others
-}
-
-test "a signed license's mark changes nothing" with scenarios {
-  input = example_with_lakefront_signed()
-  with_tool(() => {
-    printed = report_choosing(["Lakefront Rep"], input)
-    expect printed == report_choosing([], input)
-    expect printed.contains("Licenses to offer, guaranteeing 33,500.00 in all")
-    expect not printed.contains("Our choice.")
-  })
-}
-
-test "our choice is only offered once the right that blocks it has ended" with scenarios {
-  input = with_field(example_text, "Bowery Playhouse", `"our_choice": true`)
-  with_tool(() => {
-    expect settle_on("2027-01-08", input).stdout == example_report.utf8_lossy()
-    expect settle_on("2027-03-02", input).stdout.contains("    Our choice.\n  2. Elm City")
-  })
-}
-
-test "two of our choices aren't both offered the world premiere" with scenarios {
-  with_tool(() => {
-    expect report_choosing(["Lakefront Rep", "Elm City Stage"])
-      == report_choosing(["Lakefront Rep"])
-  })
-}
 
 // The example's request from the theater whose name begins with these words.
 fn request_from(theater: Str) -> Text {
@@ -388,52 +230,6 @@ test "offers that were moved to licensed keep their promises when a theater says
 fn example_and(request: Str) -> Text {
   start = example_text.trim_end().trim_suffix("}").trim_end().trim_suffix("]")
   "{start}, {request}]}"
-}
-
-// Lakefront's license keeps both from their dates, and only one of them can have late January.
-const one_gap = `"licensed": [` + lakefronts_request + "]," + `
-  "requests": [
-    {"theater": "Sheridan Road Studio", "guarantee": 1500, "runs": [
-      {"place": "Evanston", "opens": "2027-12-10", "closes": "2027-12-19",
-       "free": [["2028-01-16", "2028-02-15"]]}
-    ]},
-    {"theater": "Cream City Players", "guarantee": 4000, "runs": [
-      {"place": "Milwaukee", "opens": "2027-12-03", "closes": "2027-12-19",
-       "exclusive": {"radius": 100, "days_after": 30}}
-    ]}
-  ]
-  `
-
-test "our choice has its turn at a counteroffer before a richer request" with scenarios {
-  with_tool(() => {
-    printed = report_choosing(["Sheridan Road Studio"], on_example_map(one_gap))
-    expect counteroffers_in(printed) == """
-      Counteroffers, guaranteeing 5,500.00 in all
-        Sheridan Road Studio, guarantee 1,500.00
-          Evanston, 2028-01-16 to 2028-01-25
-          Send now: 37 days later.
-        Cream City Players, guarantee 4,000.00
-          Milwaukee, 2028-01-26 to 2028-02-11
-            exclusive in Chicago, Evanston, Milwaukee, from 0 days before to 30 days after
-          Send now: 54 days later.
-          Makes way for Sheridan Road Studio.
-      """
-  })
-}
-
-test "if both are marked, or neither is, the larger guarantee has the first turn" with scenarios {
-  input = on_example_map(one_gap)
-  with_tool(() => {
-    printed = report_choosing([], input)
-    expect printed == report_choosing(["Sheridan Road Studio", "Cream City Players"], input)
-    expect printed.ends_with("""
-          Send now: 44 days later.
-        Sheridan Road Studio, guarantee 1,500.00
-          No dates are left.
-          Makes way for Cream City Players.
-
-      """)
-  })
 }
 
 fn entered_twice(theater: Str) -> CommandResult {

@@ -106,3 +106,21 @@ fn with_change(entries: [Entry], changed: Entry) -> List<Entry> {
 pub fn CaseFile.adding(self, request: Entry) -> CaseFile {
   CaseFile { ..self, requests: @requests + [request] }
 }
+
+// Moves the request to `licensed`, with these terms.
+pub fn CaseFile.signing(self, license: Entry) -> CaseFile {
+  requests = @requests.filter(request => not request.is_named_like(license))
+  CaseFile { ..self, licensed: @licensed + [license], requests }
+}
+
+// Marks these theaters' entries as our choice, and keeps the terms that they have in this case.
+pub fn CaseFile.choosing(self, theaters: [Entry]) -> CaseFile {
+  var case = copy self
+  for listed in @licensed + @requests {
+    if theaters.any(theater => theater.is_named_like(listed)) {
+      case = case.changing(listed.set(`"our_choice": true`))
+    }
+  }
+
+  case
+}
