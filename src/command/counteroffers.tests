@@ -1,6 +1,6 @@
 // Suggestions and counteroffers: whose turn comes first, and then what a theater can rule out.
-import server/scenarios { CommandResult }
-import ../main { counteroffers_in, run_on }
+import server/scenarios
+import ../main { counteroffers_in, refused, run_on }
 import ./example {
   CaseFile, Entry, cream_city, elm_city, entry, example, example_report, lakefront, north_star,
   on_map, open_road, puget, sheridan_road, unbilled_lakefront,
@@ -166,10 +166,8 @@ test "a tour moves only when each stop is free, and the offers stay as they were
         No dates are left.
     """
 
-  expect run_on(with_boise_free_until("2028-01-31")) == CommandResult {
-    exit_code: 1,
-    stderr: "stagings: Open Road Company: a free period in Boise ends before it starts\n",
-  }
+  expect run_on(with_boise_free_until("2028-01-31"))
+    == refused("Open Road Company: a free period in Boise ends before it starts")
 }
 
 test "a signed license's limits change nothing" with scenarios {

@@ -42,6 +42,13 @@ pub const sheridan_road: Entry = request_from("Sheridan Road Studio")
 // Without its world premiere, only its exclusivity is in anyone's way.
 pub const unbilled_lakefront: Entry = lakefront.set_run(`"premiere": null`)
 
+// In the example, Hudson has its right but doesn't ask for a run.
+pub const hudsons_request: Entry = entry(`
+  "theater": "Hudson Workshop", "guarantee": 10000, "runs": [
+    {"place": "New York", "opens": "2027-11-05", "closes": "2027-11-28"}
+  ]
+  `)
+
 fn request_from(theater: Str) -> Entry {
   example.requests.first_where(request => request.tree.at("theater").as_text() == theater)
     else panic("the example has no such theater")

@@ -1,19 +1,15 @@
 // Rights of first refusal: who is asked, and what each answer from a holder changes.
 import server/scenarios { CommandResult }
 import ../main { names_under, run_on }
-import ./example { CaseFile, Entry, elm_city, entry, example, hudsons_right, on_map }
+import ./example {
+  CaseFile, Entry, elm_city, entry, example, hudsons_request, hudsons_right, on_map,
+}
 
 test "the pending request is offered on the day after the right expires" with scenarios {
   expect run_on(example, "2027-03-01").stdout.contains("Pending\n  Bowery")
   after = run_on(example, "2027-03-02").stdout
   expect after.contains("1. Bowery Playhouse") and after.contains("Pending\n  None\n")
 }
-
-const hudsons_request: Entry = entry(`
-  "theater": "Hudson Workshop", "guarantee": 10000, "runs": [
-    {"place": "New York", "opens": "2027-11-05", "closes": "2027-11-28"}
-  ]
-  `)
 
 // Elm City's radius just takes in New York, where Hudson has its right and wants a run.
 const next_door: CaseFile = on_map(rights: [hudsons_right], requests: [
