@@ -1,9 +1,9 @@
 // Suggestions and counteroffers: whose turn comes first, and then what a theater can rule out.
 import server/scenarios
-import ../main { counteroffers_in, refused, run_on }
+import ../main { counteroffers_in, names_under, refused, run_on }
 import ./example {
   CaseFile, Entry, cream_city, elm_city, entry, example, example_report, lakefront, north_star,
-  on_map, open_road, puget, sheridan_road, unbilled_lakefront,
+  on_map, open_road, puget, sheridan_road, tanner_street, unbilled_lakefront,
 }
 
 const sheridan_in_december: Entry = sheridan_road.playing("2027-12-10", "2027-12-19")
@@ -94,6 +94,50 @@ test "a counteroffer keeps its premiere while any dates allow that" with scenari
   expect printed.ends_with("2027-11-20, regional premiere\n    Send now: 8 days earlier.\n")
   expect run_on(after_north_star, "2027-11-05").stdout
     .ends_with("2027-11-28\n    Send now: on the same dates, with a lesser billing.\n")
+}
+
+test "a counteroffer can open today, if that keeps its premiere" with scenarios {
+  license = tanner_street.playing("2027-01-09", "2027-01-20").set_run(`"premiere": null`)
+  request = lakefront.playing("2027-10-01", "2027-10-10").set_run(`"exclusive": null`)
+  printed = run_on(on_map(licensed: [license], requests: [request])).stdout
+  expect names_under("Turned down", printed) == ["Lakefront"]
+  expect printed.ends_with("""
+        With a lesser billing, on the same dates:
+          Chicago, 2027-10-01 to 2027-10-10, national premiere
+
+    Counteroffers, guaranteeing 18,000.00 in all
+      Lakefront Rep, guarantee 18,000.00
+        Chicago, 2027-01-08 to 2027-01-17, world premiere
+        Send now: 266 days earlier.
+
+    """)
+}
+
+fn open_road_in(place: Str, guarantee: Int, opens: Str, closes: Str) -> Entry {
+  open_road.set("\"guarantee\": {guarantee}, \"runs\": [\{\"place\": \"{place}\"}]")
+    .playing(opens, closes)
+}
+
+test "a company's separate requests only make way for each other in the same place" with scenarios {
+  license =
+    unbilled_lakefront.playing("2027-10-01", "2027-10-10").set_run(`"exclusive": {"radius": 0}`)
+  case = on_map(licensed: [license], requests: [
+    open_road_in("Chicago", 2000, "2027-10-01", "2027-10-10"),
+    open_road_in("London", 1000, "2027-10-11", "2027-10-20"),
+    open_road_in("Chicago", 500, "2027-10-06", "2027-10-10"),
+  ])
+  printed = run_on(case).stdout
+  expect printed.contains("1. Open Road Company, guarantee 1,000.00\n    London, 2027-10-11")
+  expect counteroffers_in(printed) == """
+    Counteroffers, guaranteeing 2,500.00 in all
+      Open Road Company, guarantee 2,000.00
+        Chicago, 2027-10-11 to 2027-10-20
+        Send now: 10 days later.
+      Open Road Company, guarantee 500.00
+        Chicago, 2027-09-26 to 2027-09-30
+        Send now: 10 days earlier.
+        Makes way for Open Road Company.
+    """
 }
 
 test "a weekday and free periods limit both the suggestion and the counteroffer" with scenarios {

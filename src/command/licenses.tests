@@ -1,9 +1,9 @@
 // What's listed under `licensed`: signed licenses, and offers that have been sent.
 import server/scenarios
-import ../main { counteroffers_in, names_under, run_on }
+import ../main { counteroffers_in, names_under, refused, run_on }
 import ./example {
-  CaseFile, Entry, bowery, cream_city, elm_city, hudsons_request, hudsons_right, lakefront,
-  north_star, on_map, open_road, puget, sheridan_road, tanner_street,
+  CaseFile, Entry, bowery, cream_city, elm_city, entry, example, hudsons_request, hudsons_right,
+  lakefront, north_star, on_map, open_road, puget, sheridan_road, tanner_street,
 }
 
 const hudsons_license: Entry =
@@ -57,4 +57,26 @@ test "offers that were moved to licensed keep their promises when a theater says
   section = counteroffers_in(printed)
   expect section.contains("Chicago, 2027-10-02 to 2027-11-08, regional premiere\n")
   expect section.ends_with("Portland, 2028-02-12 to 2028-02-21\n    Send now: 15 days later.")
+}
+
+test "a request needs a guarantee, and a license can leave it out but can't make it null"
+    with scenarios {
+  unguaranteed = cream_city.without("guarantee")
+  expect run_on(example.changing(unguaranteed)) == refused(`"requests[3].guarantee": is needed`)
+  expect run_on(example.signing(cream_city.set(`"guarantee": null`)))
+    == refused(`"licensed[0].guarantee": is null`)
+  expect run_on(example.signing(unguaranteed)).stdout
+    .contains("Licenses to offer, guaranteeing 48,500.00 in all")
+}
+
+test "a signed tour that destroyed its own premiere gets no report" with scenarios {
+  old_road = entry(`
+    "theater": "Old Road Company", "runs": [
+      {"place": "Boise", "opens": "2026-03-06", "closes": "2026-03-08"},
+      {"place": "Seattle", "opens": "2026-03-13", "closes": "2026-03-22", "premiere": "regional"}
+    ]
+    `)
+  expect run_on(example.signing(old_road)) == refused(
+    "Old Road Company: a premiere must open before the tour's other stops in its territory"
+  )
 }

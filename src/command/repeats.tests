@@ -1,7 +1,7 @@
 // Productions that are entered twice.
 import server/scenarios
 import ../main { refused, run_on }
-import ./example { CaseFile, entry, example, sheridan_road }
+import ./example { CaseFile, entry, example, hudsons_right, sheridan_road }
 
 test "a request that's also listed as signed gets no report" with scenarios {
   expect run_on(CaseFile { ..example, licensed: [sheridan_road.without("guarantee")] })
@@ -29,4 +29,10 @@ test "two signed copies are only a warning" with scenarios {
   ended = run_on(example.signing(sheridan_road).signing(sheridan_road))
   expect ended.exit_code == 0
   expect ended.stdout.starts_with("As of 2027-01-08\n\nSigned licenses that clash\n")
+}
+
+test "any other mistake is reported before a repeat" with scenarios {
+  misplaced = hudsons_right.set(`"territory": {"around": ["Brooklyn", 50]}`)
+  expect run_on(example.adding(sheridan_road).changing(misplaced))
+    == refused("the right of Hudson Workshop: there's no place called Brooklyn")
 }

@@ -1,8 +1,9 @@
 // Rights of first refusal: who is asked, and what each answer from a holder changes.
 import server/scenarios { CommandResult }
-import ../main { names_under, run_on }
+import ../main { counteroffers_in, names_under, run_on }
 import ./example {
-  CaseFile, Entry, elm_city, entry, example, hudsons_request, hudsons_right, on_map,
+  CaseFile, Entry, elm_city, entry, example, hudsons_request, hudsons_right, on_map, open_road,
+  puget,
 }
 
 test "the pending request is offered on the day after the right expires" with scenarios {
@@ -136,4 +137,51 @@ test "a theater that one holder has passed on still waits for another" with scen
     """)
   expect printed.contains("Waits for Gotham Rep. Its dates are held.\n  Village Stage")
   expect printed.contains("2029-03-11\n    Waits for Hudson Workshop. Its dates are held.\n")
+}
+
+const cascades_right: Entry =
+  entry(`"holder": "Cascade Rep", "territory": {"region": ["US", "West"]}`)
+
+// Puget and Open Road both play in the West, and Open Road's dates would destroy Puget's premiere.
+const in_the_west: CaseFile = CaseFile { ..example, rights: [hudsons_right, cascades_right] }
+
+const open_road_released: CaseFile =
+  in_the_west.changing(cascades_right.set(`"declined_for": ["Open Road Company"]`))
+
+test "a counteroffer can be sent once the holder has passed on its theater" with scenarios {
+  var printed = run_on(in_the_west).stdout
+  expect printed.contains("Licenses to offer, guaranteeing 40,500.00 in all")
+  expect names_under("Pending", printed) == ["Bowery", "Puget", "Open"]
+  expect printed.contains("Waits for Cascade Rep. Its dates are held.\n  Open Road Company")
+  expect printed.contains("Counteroffers, guaranteeing 18,000.00 in all")
+  expect printed.ends_with("2028-02-21\n    Waits for Cascade Rep: 15 days later.\n")
+
+  printed = run_on(open_road_released).stdout
+  expect printed.contains(
+    "Cascade Rep, whose right in West (US) doesn't expire, about Puget Theater\n"
+  )
+  expect names_under("Turned down", printed) == ["Lakefront", "Open"]
+  expect printed.contains(
+    "Boise would destroy the regional premiere in Seattle by Puget Theater (still pending)."
+  )
+  expect printed.contains("Counteroffers, guaranteeing 25,500.00 in all")
+  expect printed.ends_with("2028-02-21\n    Send now: 15 days later.\n")
+}
+
+test "a released choice that a license keeps from its dates has the first counteroffer"
+    with scenarios {
+  weekly_choice = open_road.set(`"our_choice": true, "same_weekday": true`)
+  printed = run_on(open_road_released.signing(puget).changing(weekly_choice)).stdout
+  expect not printed.contains("Cascade Rep") and not printed.contains("Our choice.")
+  expect counteroffers_in(printed) == """
+    Counteroffers, guaranteeing 25,500.00 in all
+      Open Road Company, guarantee 7,500.00
+        Boise, 2028-02-11 to 2028-02-13
+        Portland, 2028-02-18 to 2028-02-27
+        Send now: 21 days later.
+      Lakefront Rep, guarantee 18,000.00
+        Chicago, 2028-06-16 to 2028-07-23
+          exclusive in Chicago, Evanston, Milwaukee, from 60 days before to 90 days after
+        Send now: 280 days later, with a lesser billing.
+    """
 }
