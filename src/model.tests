@@ -269,38 +269,13 @@ fn random_run(edit rng: random.Rng) -> Run {
   exclusive(run, [0, 10, 90, 1000][rng.below(4)], rng.below(6), rng.below(6))
 }
 
-fn random_production(edit rng: random.Rng) -> Production {
-  loop {
-    runs = List.filled_by([1, 1, 2, 3][rng.below(4)], _ => random_run(edit rng))
-    if productions.keeps_own_premieres(runs) {
-      return staged_by("Theater {rng.below(7)}", runs, Money.units(rng.below(6)))
-    }
-  }
-}
-
-fn random_right(edit rng: random.Rng) -> Right {
-  Right {
-    holder: Theater("Theater {rng.below(7)}"),
-    territory: random_territory(edit rng),
-    expires: if rng.chance(0.8) { rng.below(8) } else { none },
-    is_declined: rng.chance(0.2),
-  }
-}
-
-fn random_case(edit rng: random.Rng) -> Case {
-  Case {
-    atlas: cities,
-    today: rng.below(6),
-    requests: List.filled_by(rng.below(10), _ => random_production(edit rng)),
-    licensed: List.filled_by(rng.below(3), _ => random_production(edit rng)),
-    rights: List.filled_by(rng.below(4), _ => random_right(edit rng)),
-  }
-}
-
 fn random_period(edit rng: random.Rng) -> (Day, Day) {
   first = rng.below(45)
   (first, first + rng.below([3, 20][rng.below(2)]))
 }
+
+// The optional terms that a generated case may use. A new feature gets a field here.
+data Features { has_limits: Bool = false, marked_share: F64 = 0, has_releases: Bool = false }
 
 fn with_random_limits(production: Production, edit rng: random.Rng) -> Production {
   runs = production.runs.map(run => {
@@ -311,42 +286,56 @@ fn with_random_limits(production: Production, edit rng: random.Rng) -> Productio
   Production { ..production, runs, same_weekday: rng.chance(0.4), same_billing: rng.chance(0.3) }
 }
 
-test "a settlement matches the model" (seed: u32) {
-  var rng = random.new(seed)
-  expect_as_modeled(random_case(edit rng))
+fn random_production(features: Features, edit rng: random.Rng) -> Production {
+  loop {
+    runs = List.filled_by([1, 1, 2, 3][rng.below(4)], _ => random_run(edit rng))
+    if not productions.keeps_own_premieres(runs) { continue }
+
+    var production = staged_by("Theater {rng.below(7)}", runs, Money.units(rng.below(6)))
+    production.our_choice = rng.chance(features.marked_share)
+    return if features.has_limits { with_random_limits(production, edit rng) } else { production }
+  }
 }
 
-// The model's choice of offers reads none of the limits.
-test "a settlement matches the model when theaters limit what they can take" (seed: u32) {
-  var rng = random.new(seed)
-  case = random_case(edit rng)
-  requests = case.requests.map(request => with_random_limits(request, edit rng))
-  licensed = case.licensed.map(license => with_random_limits(license, edit rng))
-  expect_as_modeled(Case { ..case, requests, licensed })
+fn random_right(features: Features, edit rng: random.Rng) -> Right {
+  releases = if features.has_releases { rng.below(6) } else { 0 }
+  Right {
+    holder: Theater("Theater {rng.below(7)}"),
+    territory: random_territory(edit rng),
+    expires: if rng.chance(0.8) { rng.below(8) } else { none },
+    is_declined: rng.chance(0.2),
+    declined_for: List.filled_by(releases, _ => Theater(" THEATER {rng.below(8)}")),
+  }
 }
 
-test "a settlement matches the model when some requests are our choice" (seed: u32) {
-  var rng = random.new(seed)
-  case = random_case(edit rng)
-  share = rng.float()
-  requests = case.requests.map(request => Production { ..request, our_choice: rng.chance(share) })
-  licensed = case.licensed.map(license => Production { ..license, our_choice: rng.chance(share) })
-  expect_as_modeled(Case { ..case, requests, licensed })
+fn random_case(features: Features, edit rng: random.Rng) -> Case {
+  Case {
+    atlas: cities,
+    today: rng.below(6),
+    requests: List.filled_by(rng.below(10), _ => random_production(features, edit rng)),
+    licensed: List.filled_by(rng.below(3), _ => random_production(features, edit rng)),
+    rights: List.filled_by(rng.below(4), _ => random_right(features, edit rng)),
+  }
 }
 
-test "a settlement matches the model when holders have declined for some theaters" (seed: u32) {
+// Each feature is left out of half the cases, since one can hide a slip in another, or cause one.
+test "a settlement matches the model, with any mix of limits, marks and declined_for" (seed: u32) {
   var rng = random.new(seed)
-  case = random_case(edit rng)
-  rights = case.rights.map(right => Right {
-    ..right,
-    declined_for: List.filled_by(rng.below(6), _ => Theater(" THEATER {rng.below(8)}")),
-  })
 
-  expect_as_modeled(Case { ..case, rights })
+  // A slow test is given few seeds, so each one draws many cases.
+  for _ in 0..64 {
+    features = Features {
+      has_limits: rng.chance(0.5),
+      marked_share: if rng.chance(0.5) { rng.float() } else { 0 },
+      has_releases: rng.chance(0.5),
+    }
+
+    expect_as_modeled(random_case(features, edit rng))
+  }
 }
 
 test "many signed licenses, past or future, clash as the model says" (seed: u32) {
   var rng = random.new(seed)
-  licensed = List.filled_by(rng.below(9), _ => random_production(edit rng))
+  licensed = List.filled_by(rng.below(9), _ => random_production(Features {}, edit rng))
   expect_as_modeled(Case { atlas: cities, today: rng.below(50), requests: [], licensed })
 }
