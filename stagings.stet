@@ -5,8 +5,10 @@
 pub module
 
 import ./src/alternatives
+import ./src/answer
 import ./src/atlas
 import ./src/case_file
+import ./src/cases
 import ./src/clashes
 import ./src/counteroffers
 import ./src/productions
@@ -16,6 +18,7 @@ import ./src/report
 import ./src/rights
 import ./src/settlement
 import ./src/signed
+import ./src/verdicts
 
 // Where the play can be staged.
 pub type Area = atlas.Area
@@ -26,7 +29,7 @@ pub type Place = atlas.Place
 pub type Territory = atlas.Territory
 
 // What's asked.
-pub type Case = settlement.Case
+pub type Case = cases.Case
 pub type Day = productions.Day
 pub type Days = productions.Days
 pub type Exclusivity = productions.Exclusivity
@@ -44,16 +47,16 @@ pub type Alternative = alternatives.Alternative
 pub type Booking = refusals.Booking
 pub type Clash = clashes.Clash
 pub type Counteroffer = counteroffers.Counteroffer
-pub type Decision = settlement.Decision
-pub type Inquiry = settlement.Inquiry
+pub type Decision = verdicts.Decision
+pub type Inquiry = answer.Inquiry
 pub type Invalid = case_file.Invalid
 pub type Obstacle = refusals.Obstacle
 pub type Reason = clashes.Reason
 pub type Refusal = refusals.Refusal
-pub type Settlement = settlement.Settlement
+pub type Settlement = answer.Settlement
 pub type SignedClash = signed.SignedClash
 pub type Standing = refusals.Standing
-pub type Verdict = settlement.Verdict
+pub type Verdict = verdicts.Verdict
 
 // Answers every request. It fails if a place or a territory doesn't agree with the case's atlas.
 pub fn settle(case: Case) -> Settlement fails AtlasError {
@@ -78,5 +81,5 @@ pub fn keeps_own_premieres(runs: [Run]) -> Bool { productions.keeps_own_premiere
 
 // Making a Case panics if its guarantees are too large to add up, so ask first.
 pub fn has_countable_guarantees(requests: [Production]) -> Bool {
-  settlement.has_countable_guarantees(requests)
+  cases.has_countable_guarantees(requests)
 }

@@ -3,12 +3,12 @@ import json { Json }
 import time
 import unicode
 import ./atlas { Atlas, AtlasError, Distance, Territory }
+import ./cases { Case }
 import ./productions {
   Day, Days, Exclusivity, Guarantee, Period, Premiere, Production, Run, Theater,
 }
 import ./promises { has_a_repeat, is_same_production }
 import ./rights { Right }
-import ./settlement { Case }
 
 // The message says where the mistake is, and what it is.
 pub data Invalid { message: Text }
@@ -79,7 +79,7 @@ pub fn parse(source: [u8], today: Day) -> Case fails Invalid {
   world = entry.atlas()
   licensed = entry.licensed.map(license => license.resolve(world))
   requests = entry.requests.map(request => request.resolve(world))
-  if not settlement.has_countable_guarantees(requests) {
+  if not cases.has_countable_guarantees(requests) {
     fail invalid("requests", "the guarantees are too large to add up")
   }
 

@@ -1,4 +1,5 @@
 import random
+import ./settlement
 
 const sample = `
   {

@@ -1,6 +1,7 @@
+import ./cases { Case }
 import ./fixtures { cities, exclusive, free_during, run_in, staged_by }
 import ./productions { Money, Theater }
-import ./settlement { Case }
+import ./settlement
 
 // Chicago is taken through day 19, and today is day 10.
 fn behind_a_license(requests: [Production]) -> Case {

@@ -3,12 +3,13 @@
 import random
 import ./alternatives { Alternative }
 import ./atlas { Place, Territory }
+import ./cases { Case }
 import ./counteroffers { Counteroffer }
 import ./fixtures { City, cities, exclusive, free_during, run_in, staged_by }
 import ./productions { Day, Exclusivity, Money, Premiere, Production, Run, Theater }
 import ./refusals { Refusal }
 import ./rights { Right }
-import ./settlement { Case }
+import ./settlement
 import ./signed { SignedClash }
 
 // Every generated date and exclusion period lies well within this many days of every other, even

@@ -1,13 +1,13 @@
 // Words a settlement for the playwright and her dramaturg.
 import time
 import ./alternatives { Alternative }
+import ./answer { Inquiry, Settlement }
 import ./atlas { Territory }
 import ./clashes { Clash }
 import ./counteroffers { Counteroffer }
 import ./productions { Day, Money, Production, Run, Theater }
 import ./refusals { Obstacle, Refusal }
 import ./rights { Right }
-import ./settlement { Inquiry, Settlement }
 import ./signed { SignedClash }
 
 pub fn text(settled: Settlement, today: Day) -> Text {

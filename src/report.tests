@@ -1,8 +1,9 @@
 // The wording that examples/nine-theaters.txt doesn't show.
+import ./cases { Case }
 import ./fixtures { City, cities, exclusive, place_of, run_in, staged_by }
 import ./productions { Theater }
 import ./rights { Right }
-import ./settlement { Case }
+import ./settlement
 
 // Returns the report from this section's title on, without its last newline.
 fn report_from(title: Str, case: Case) -> Text {

@@ -2,52 +2,20 @@
 part proofs/settlement
 
 import ./alternatives { is_acceptable }
+import ./answer { Settlement }
 import ./atlas { Atlas }
+import ./cases { Case, agrees_with_its_atlas }
 import ./counteroffers { Counteroffer, Turn }
 import ./lineup
-import ./productions { Day, Money, Production, Run }
+import ./productions { Production, Run }
 import ./promises {
   are_all_marked, can_coexist, can_join, granted_count, guaranteed_cents, is_on_atlas, is_possible,
-  is_true_to, is_within_two_legs, lies_in, marked_cents, must_ask_first, trespasses,
+  is_within_two_legs, lies_in, marked_cents, must_ask_first, trespasses,
 }
 import ./refusals { Booking, Refusal, has_sound_advice, has_true_reasons }
 import ./rights { Right }
-import ./signed { SignedClash }
-
-pub data Case {
-  atlas: Atlas,
-  today: Day,
-  requests: List<Production>,
-  licensed: List<Production> = [],  // All that's sent or signed, even if it has closed.
-  rights: List<Right> = [],
-} where has_countable_guarantees(requests)
-
-// Whether all of the guarantees together fit in a Money.
-pub fn has_countable_guarantees(requests: [Production]) -> Bool {
-  requests.sum(request => i128(request.guarantee.units)) <= Int.max_value()
-}
-
-pub type Verdict =
-  | offered
-  // Its dates are held, unless there's a refusal, which is what it would get without the rights.
-  | pending(rights: List<Right>, refusal: Refusal?)
-  | turned_down(Refusal)
-
-pub data Decision { request: Production, verdict: Verdict }
-
-pub data Settlement {
-  decisions: List<Decision>,               // One for each request, in the same order.
-  signed_clashes: List<SignedClash> = [],  // These are only a warning, and change no decision.
-  counteroffers: List<Counteroffer> = [],  // One for each request without its dates, in turn.
-}
-
-// A holder who has to be asked, and the requests that are waiting for the answer.
-pub data Inquiry { right: Right, waiting: List<Production> }
-
-// Whether the request is offered, or is pending with its dates held.
-pub spec fn has_its_dates(decision: Decision) -> Bool {
-  decision.verdict is :offered | :pending(_, none)
-}
+import ./signed
+import ./verdicts { Decision, Verdict, has_its_dates }
 
 pub spec fn secured_cents(decision: Decision) -> Int {
   if has_its_dates(decision) { decision.request.guarantee.units } else { 0 }
@@ -114,13 +82,6 @@ pub spec fn wait_for_their_holders(made: [Counteroffer], case: Case) -> Bool {
     one.waits_for
       == case.rights.filter(right => must_ask_first(right, one.request, case.atlas, case.today))
   }
-}
-
-pub spec fn agrees_with_its_atlas(case: Case) -> Bool {
-  opaque
-  case.requests.all(request => is_on_atlas(request, case.atlas))
-    and case.licensed.all(license => is_on_atlas(license, case.atlas))
-    and case.rights.all(right => is_true_to(right.territory, case.atlas))
 }
 
 // Fails with an AtlasError if a place or a territory doesn't agree with the case's atlas.
@@ -248,10 +209,10 @@ pub fn settle(case: Case) -> Settlement {
 
   // Rights play no part in the choice, so the end of one never takes away an offer.
   chosen = lineup.choose(case.requests, case.licensed, case.today)
-  bookings = case.bookings(chosen)
+  bookings = book(case, chosen)
   decisions = List.filled_by(
     case.requests.size,
-    at => case.decide(case.requests[at], chosen.has(at), bookings),
+    at => decide(case, case.requests[at], chosen.has(at), bookings),
   )
   prove every at, decision in decisions {
     decision.request == case.requests[at] and has_its_dates(decision) == chosen.has(at)
@@ -289,43 +250,35 @@ pub fn settle(case: Case) -> Settlement {
   Settlement {
     decisions,
     signed_clashes: signed.find_clashes(case.licensed),
-    counteroffers: case.counteroffers(decisions),
+    counteroffers: make_counteroffers(case, decisions),
   }
 }
 
-fn Case.check_against_atlas(self) {
-  claim succeeds == agrees_with_its_atlas(self)
+fn book(case: Case, chosen: [Size]) -> List<Booking> {
+  require every at in chosen { at < case.requests.size }
+  claim result.map(booking => booking.production)
+    == case.licensed + chosen.map(at => case.requests[at])
 
-  for request in @requests { request.check_against(@atlas) }
-  for license in @licensed { license.check_against(@atlas) }
-  for right in @rights { @atlas.check_territory(right.territory) }
-}
-
-fn Case.rights_blocking(self, request: Production) -> List<Right> {
-  @rights.filter(right => right.blocks(request, @today))
-}
-
-fn Case.bookings(self, chosen: [Size]) -> List<Booking> {
-  require every at in chosen { at < @requests.size }
-  claim result.map(booking => booking.production) == @licensed + chosen.map(at => @requests[at])
-
-  licenses = @licensed.map(production => Booking { production, standing: :licensed })
+  licenses = case.licensed.map(production => Booking { production, standing: :licensed })
   licenses + chosen.map(at => {
-    production = @requests[at]
-    is_free = @rights_blocking(production).is_empty()
+    production = case.requests[at]
+    is_free = case.rights_blocking(production).is_empty()
     Booking { production, standing: if is_free { :offered } else { :held } }
   })
 }
 
-fn Case.decide(self, request: Production, is_chosen: Bool, bookings: [Booking]) -> Decision {
+fn decide(case: Case, request: Production, is_chosen: Bool, bookings: [Booking]) -> Decision {
   claim result.request == request and has_its_dates(result) == is_chosen
-  claim if agrees_with_its_atlas(self) and @requests.has(request) { respects_rights(result, self) }
-  claim if result.verdict is :turned_down(reasons) | :pending(_, some(reasons)) {
-    refusals.explains(reasons, request, bookings, @today)
+  claim if agrees_with_its_atlas(case) and case.requests.has(request) {
+    respects_rights(result, case)
   }
 
-  refusal: Refusal? = if is_chosen { none } else { refusals.explain(request, bookings, @today) }
-  blocking = @rights_blocking(request)
+  claim if result.verdict is :turned_down(reasons) | :pending(_, some(reasons)) {
+    refusals.explains(reasons, request, bookings, case.today)
+  }
+
+  refusal: Refusal? = if is_chosen { none } else { refusals.explain(request, bookings, case.today) }
+  blocking = case.rights_blocking(request)
   verdict: Verdict = if not blocking.is_empty() {
     :pending(blocking, refusal)
   } else if refusal is some(reasons) {
@@ -337,18 +290,18 @@ fn Case.decide(self, request: Production, is_chosen: Bool, bookings: [Booking]) 
   Decision { request, verdict }
 }
 
-fn Case.counteroffers(self, decisions: [Decision]) -> List<Counteroffer> {
-  claim counteroffers.are_best_in_turn(result, going_ahead(self, decisions), @today)
+fn make_counteroffers(case: Case, decisions: [Decision]) -> List<Counteroffer> {
+  claim counteroffers.are_best_in_turn(result, going_ahead(case, decisions), case.today)
   claim counteroffers.only_make_way_for_earlier(result)
   claim gives_each_a_turn(result, decisions)
-  claim if decisions.all(decision => respects_rights(decision, self)) {
-    wait_for_their_holders(result, self)
+  claim if decisions.all(decision => respects_rights(decision, case)) {
+    wait_for_their_holders(result, case)
   }
 
   granted = decisions.filter(decision => decision.verdict is :offered | :pending(_, none))
-  booked = @licensed + granted.map(decision => decision.request)
+  booked = case.licensed + granted.map(decision => decision.request)
   turns = turns_in_order(decisions)
-  made = counteroffers.take_turns(turns, booked, @today)
+  made = counteroffers.take_turns(turns, booked, case.today)
   prove made.map(one => one.request) == turns.map(turn => turn.request)
   made
 }
@@ -365,7 +318,7 @@ fn turns_in_order(decisions: [Decision]) -> List<Turn> {
     every earlier in 0..at { may_go_before(result[earlier].request, turn.request) }
   }
 
-  turns = decisions.filter_map(decision => decision.turn())
+  turns = decisions.filter_map(decision => turn_for(decision))
   prove turns.map(turn => turn.request)
     == decisions.filter(decision => not has_its_dates(decision)).map(decision => decision.request)
   turns.sorted_by(turn => (not turn.request.our_choice, -turn.request.guarantee.units))
@@ -378,85 +331,15 @@ spec fn is_turn_of(turn: Turn, decision: Decision) -> Bool {
   }
 }
 
-fn Decision.turn(self) -> Turn? {
-  claim (result is none) == has_its_dates(self)
-  claim if result is some(turn) { is_turn_of(turn, self) }
+fn turn_for(decision: Decision) -> Turn? {
+  claim (result is none) == has_its_dates(decision)
+  claim if result is some(turn) { is_turn_of(turn, decision) }
 
-  :turned_down(refusal) | :pending(_, some(refusal)) = @verdict else return none
-  waits_for: List<Right> = if @verdict is :pending(blocking, _) { blocking } else { [] }
+  :turned_down(refusal) | :pending(_, some(refusal)) = decision.verdict else return none
+  waits_for: List<Right> = if decision.verdict is :pending(blocking, _) { blocking } else { [] }
   Turn {
-    request: @request,
+    request: decision.request,
     waits_for,
     first_choice: refusal.nearest else refusal.with_lesser_billing,
   }
-}
-
-// The licenses to offer, ranked by their guarantees.
-pub fn Settlement.offers(self) -> List<Production> {
-  claim is_permutation(
-    result,
-    @decisions.filter(decision => decision.verdict is :offered).map(decision => decision.request),
-  )
-  claim every rank in 1..result.size { result[rank - 1].guarantee >= result[rank].guarantee }
-
-  offered = @decisions.filter(decision => decision.verdict is :offered)
-  offered.map(decision => decision.request).sorted_by(request => -request.guarantee.units)
-}
-
-pub fn Settlement.total_guarantee(self) -> Money {
-  claim result.units == @decisions
-    .filter(decision => decision.verdict is :offered)
-    .sum(decision => decision.request.guarantee.units)
-
-  @offers().sum(offer => offer.guarantee)
-}
-
-// What's guaranteed by the counteroffers that can be sent now.
-pub fn Settlement.counteroffer_total(self) -> Money {
-  claim result.units
-    == @counteroffers
-      .filter(made => made.terms is not none and made.waits_for.size == 0)
-      .sum(made => made.request.guarantee.units)
-
-  @counteroffers.sum(made => if made.can_be_sent() { made.request.guarantee } else { 0 })
-}
-
-pub fn Decision.waits_for(self, right: Right) -> Bool {
-  @verdict is :pending(blocking, _) and blocking.has(right)
-}
-
-pub fn Settlement.holders_to_ask(self) -> List<Inquiry> {
-  claim every decision in @decisions {
-    if decision.verdict is :pending(blocking, _) {
-      every right in blocking {
-        result.any(inquiry => inquiry.right == right and inquiry.waiting.has(decision.request))
-      }
-    }
-  }
-
-  // Nobody is asked for nothing, or about any request but those that wait for that very right.
-  claim every inquiry in result { inquiry.waiting.size > 0 }
-  claim every inquiry in result {
-    inquiry.waiting
-      == @decisions
-        .filter(
-          decision => decision.verdict is :pending(blocking, _) and blocking.has(inquiry.right)
-        )
-        .map(decision => decision.request)
-  }
-
-  claim every i, a in result {
-    every j, b in result { i == j or a.right != b.right }
-  }
-
-  var awaited = List<Right>()
-  for decision in @decisions {
-    :pending(blocking, _) = decision.verdict else continue
-    for right in blocking { awaited.push_unique(right) }
-  }
-
-  awaited.map(right => {
-    waiting = @decisions.filter(decision => decision.waits_for(right))
-    Inquiry { right, waiting: waiting.map(decision => decision.request) }
-  })
 }

@@ -1,6 +1,7 @@
+import ./answer { Inquiry }
 import ./atlas { Territory }
 import ./fixtures { cities, exclusive, run_in, staged_by }
-import ./productions { Exclusivity, Run, Theater }
+import ./productions { Exclusivity, Money, Run, Theater }
 
 fn outcomes(case: Case) -> List<Text> {
   settle(case).decisions.map(decision => match decision.verdict {
