@@ -5,14 +5,9 @@ import ./alternatives { Alternative }
 import ./clashes { are_compatible }
 import ./productions { Day, Production }
 import ./promises { can_coexist, can_join }
+import ./refusals { Booking, Refusal }
 import ./rights { Right }
-
-// A request that's neither offered nor held.
-pub data Turn {
-  request: Production,
-  waits_for: List<Right>,
-  first_choice: Alternative?,  // What it would get if its turn were first.
-}
+import ./verdicts { Decision, has_its_dates }
 
 pub data Counteroffer {
   request: Production,
@@ -65,8 +60,84 @@ pub spec fn only_make_way_for_earlier(made: [Counteroffer]) -> Bool {
   }
 }
 
+// Marked requests come before all others, and within each group the larger guarantee does.
+pub spec fn may_go_before(a: Production, b: Production) -> Bool {
+  if a.our_choice == b.our_choice { a.guarantee >= b.guarantee } else { a.our_choice }
+}
+
+// Whether each request without its dates has one turn, in the right order.
+pub spec fn gives_each_a_turn(made: [Counteroffer], decisions: [Decision]) -> Bool {
+  opaque
+  refused = decisions.filter(decision => not has_its_dates(decision))
+  is_permutation(made.map(one => one.request), refused.map(decision => decision.request))
+    and every at, one in made {
+      every earlier in 0..at { may_go_before(made[earlier].request, one.request) }
+    }
+}
+
+// Whether this is the decision's request, and these are just the rights that it's pending for.
+pub spec fn is_turn_of(request: Production, waits_for: [Right], decision: Decision) -> Bool {
+  request == decision.request and match decision.verdict {
+    :pending(blocking, _) => waits_for == blocking
+    :offered | :turned_down(_) => waits_for.is_empty()
+  }
+}
+
+// `booked` is all that's going ahead, which is what the decisions' refusals were worked out
+// against.
+pub fn make(decisions: [Decision], booked: [Production], today: Day) -> List<Counteroffer> {
+  claim are_best_in_turn(result, booked, today)
+  claim only_make_way_for_earlier(result)
+  claim gives_each_a_turn(result, decisions)
+  claim every one in result {
+    decisions.any(decision => is_turn_of(one.request, one.waits_for, decision))
+  }
+
+  turns = turns_in_order(decisions)
+  made = take_turns(turns, booked, today)
+  prove made.map(one => one.request) == turns.map(turn => turn.request)
+  made
+}
+
+// A request that's neither offered nor held.
+data Turn {
+  request: Production,
+  waits_for: List<Right>,
+  first_choice: Alternative?,  // What it would get if its turn were first.
+}
+
+// Our choices go first, and then the rest. In each group the largest guarantee goes first, and
+// equals stay in the order that they're listed.
+fn turns_in_order(decisions: [Decision]) -> List<Turn> {
+  claim is_permutation(
+    result.map(turn => turn.request),
+    decisions.filter(decision => not has_its_dates(decision)).map(decision => decision.request),
+  )
+  claim every turn in result {
+    decisions.any(decision => is_turn_of(turn.request, turn.waits_for, decision))
+  }
+
+  claim every at, turn in result {
+    every earlier in 0..at { may_go_before(result[earlier].request, turn.request) }
+  }
+
+  turns = decisions.filter_map(decision => turn_for(decision))
+  prove turns.map(turn => turn.request)
+    == decisions.filter(decision => not has_its_dates(decision)).map(decision => decision.request)
+  turns.sorted_by(turn => (not turn.request.our_choice, -turn.request.guarantee.units))
+}
+
+fn turn_for(decision: Decision) -> Turn? {
+  claim (result is none) == has_its_dates(decision)
+  claim if result is some(turn) { is_turn_of(turn.request, turn.waits_for, decision) }
+
+  :turned_down(refusal) | :pending(_, some(refusal)) = decision.verdict else return none
+  waits_for: List<Right> = if decision.verdict is :pending(blocking, _) { blocking } else { [] }
+  Turn { request: decision.request, waits_for, first_choice: best_suggested(refusal) }
+}
+
 // Each turn gets the best that's left by what's booked and by the turns before it.
-pub fn take_turns(turns: [Turn], booked: [Production], today: Day) -> List<Counteroffer> {
+fn take_turns(turns: [Turn], booked: [Production], today: Day) -> List<Counteroffer> {
   claim are_best_in_turn(result, booked, today)
   claim only_make_way_for_earlier(result)
   claim result.size == turns.size
@@ -101,4 +172,11 @@ fn best_terms(request: Production, taken: [Production], today: Day) -> Alternati
 
   alternatives.nearest_dates(request, taken, today)
     else alternatives.nearest_with_any_billing(request, taken, today)
+}
+
+// This is `best_terms` before any turn is taken, read from the refusal to save searching again. A
+// refusal only drops its lesser billing if `nearest` has dates, and then those win here anyway.
+// `suggestions_hold_the_best_terms` proves that the two agree.
+fn best_suggested(refusal: Refusal) -> Alternative? {
+  refusal.nearest else refusal.with_lesser_billing
 }

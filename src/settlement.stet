@@ -5,7 +5,7 @@ import ./alternatives { is_acceptable }
 import ./answer { Settlement }
 import ./atlas { Atlas }
 import ./cases { Case, agrees_with_its_atlas }
-import ./counteroffers { Counteroffer, Turn }
+import ./counteroffers { Counteroffer, gives_each_a_turn }
 import ./lineup
 import ./productions { Production, Run }
 import ./promises {
@@ -59,21 +59,6 @@ pub spec fn respects_rights(decision: Decision, case: Case) -> Bool {
     and awaited == case.rights.filter(
       right => must_ask_first(right, decision.request, case.atlas, case.today)
     )
-}
-
-// Marked requests come before all others, and within each group the larger guarantee does.
-pub spec fn may_go_before(a: Production, b: Production) -> Bool {
-  if a.our_choice == b.our_choice { a.guarantee >= b.guarantee } else { a.our_choice }
-}
-
-// Whether each request without its dates has one turn, in the right order.
-pub spec fn gives_each_a_turn(made: [Counteroffer], decisions: [Decision]) -> Bool {
-  opaque
-  refused = decisions.filter(decision => not has_its_dates(decision))
-  is_permutation(made.map(one => one.request), refused.map(decision => decision.request))
-    and every at, one in made {
-      every earlier in 0..at { may_go_before(made[earlier].request, one.request) }
-    }
 }
 
 pub spec fn wait_for_their_holders(made: [Counteroffer], case: Case) -> Bool {
@@ -247,10 +232,12 @@ pub fn settle(case: Case) -> Settlement {
 
   proof refusals.order_is_ignored(bookings, ahead, case.today)
   prove every booking in bookings { has_true_standing(booking, case, decisions) }
+  granted = decisions.filter(decision => decision.verdict is :offered | :pending(_, none))
+  taken = case.licensed + granted.map(decision => decision.request)
   Settlement {
     decisions,
     signed_clashes: signed.find_clashes(case.licensed),
-    counteroffers: make_counteroffers(case, decisions),
+    counteroffers: counteroffers.make(decisions, taken, case.today),
   }
 }
 
@@ -288,58 +275,4 @@ fn decide(case: Case, request: Production, is_chosen: Bool, bookings: [Booking])
   }
 
   Decision { request, verdict }
-}
-
-fn make_counteroffers(case: Case, decisions: [Decision]) -> List<Counteroffer> {
-  claim counteroffers.are_best_in_turn(result, going_ahead(case, decisions), case.today)
-  claim counteroffers.only_make_way_for_earlier(result)
-  claim gives_each_a_turn(result, decisions)
-  claim if decisions.all(decision => respects_rights(decision, case)) {
-    wait_for_their_holders(result, case)
-  }
-
-  granted = decisions.filter(decision => decision.verdict is :offered | :pending(_, none))
-  booked = case.licensed + granted.map(decision => decision.request)
-  turns = turns_in_order(decisions)
-  made = counteroffers.take_turns(turns, booked, case.today)
-  prove made.map(one => one.request) == turns.map(turn => turn.request)
-  made
-}
-
-// Our choices go first, and then the rest. In each group the largest guarantee goes first, and
-// equals stay in the order that they're listed.
-fn turns_in_order(decisions: [Decision]) -> List<Turn> {
-  claim is_permutation(
-    result.map(turn => turn.request),
-    decisions.filter(decision => not has_its_dates(decision)).map(decision => decision.request),
-  )
-  claim every turn in result { decisions.any(decision => is_turn_of(turn, decision)) }
-  claim every at, turn in result {
-    every earlier in 0..at { may_go_before(result[earlier].request, turn.request) }
-  }
-
-  turns = decisions.filter_map(decision => turn_for(decision))
-  prove turns.map(turn => turn.request)
-    == decisions.filter(decision => not has_its_dates(decision)).map(decision => decision.request)
-  turns.sorted_by(turn => (not turn.request.our_choice, -turn.request.guarantee.units))
-}
-
-spec fn is_turn_of(turn: Turn, decision: Decision) -> Bool {
-  turn.request == decision.request and match decision.verdict {
-    :pending(blocking, _) => turn.waits_for == blocking
-    :offered | :turned_down(_) => turn.waits_for.is_empty()
-  }
-}
-
-fn turn_for(decision: Decision) -> Turn? {
-  claim (result is none) == has_its_dates(decision)
-  claim if result is some(turn) { is_turn_of(turn, decision) }
-
-  :turned_down(refusal) | :pending(_, some(refusal)) = decision.verdict else return none
-  waits_for: List<Right> = if decision.verdict is :pending(blocking, _) { blocking } else { [] }
-  Turn {
-    request: decision.request,
-    waits_for,
-    first_choice: refusal.nearest else refusal.with_lesser_billing,
-  }
 }

@@ -1,6 +1,14 @@
 // Why counteroffers that are each the best in their turn can all be signed, and can all be taken.
 part of counteroffers
 
+// A turn's first choice comes from its refusal, and is just what it would get by going first.
+pub proof fn suggestions_hold_the_best_terms(request: Production, bookings: [Booking], today: Day) {
+  claim if refusals.explain(request, bookings, today) returns refusal {
+    best_suggested(refusal)
+      == best_terms(request, bookings.map(booking => booking.production), today)
+  }
+}
+
 proof fn best_terms_work(made: [Counteroffer], booked: [Production], today: Day, at: Int) {
   require are_best_in_turn(made, booked, today), 0 <= at < made.size
   claim alternatives.is_acceptable(made[at].terms, made[at].request)
