@@ -83,15 +83,20 @@ pub spec fn is_turn_of(request: Production, waits_for: [Right], decision: Decisi
   }
 }
 
+pub spec fn wait_as_decided(made: [Counteroffer], decisions: [Decision]) -> Bool {
+  opaque
+  every one in made {
+    decisions.any(decision => is_turn_of(one.request, one.waits_for, decision))
+  }
+}
+
 // `booked` is all that's going ahead, which is what the decisions' refusals were worked out
 // against.
 pub fn make(decisions: [Decision], booked: [Production], today: Day) -> List<Counteroffer> {
   claim are_best_in_turn(result, booked, today)
   claim only_make_way_for_earlier(result)
   claim gives_each_a_turn(result, decisions)
-  claim every one in result {
-    decisions.any(decision => is_turn_of(one.request, one.waits_for, decision))
-  }
+  claim wait_as_decided(result, decisions)
 
   turns = turns_in_order(decisions)
   made = take_turns(turns, booked, today)

@@ -2,7 +2,7 @@
 import ./alternatives { Alternative }
 import ./clashes { Clash }
 import ./productions { Day, Production }
-import ./promises { can_coexist, can_join }
+import ./promises { can_coexist }
 
 // `held` is a pending request whose dates are being kept for it.
 pub type Standing = licensed | offered | held
@@ -67,27 +67,6 @@ pub spec fn explains(
   refusal.obstacles.all(obstacle => bookings.has(obstacle.rival))
     and has_true_reasons(refusal, request, booked, today)
     and has_sound_advice(refusal, request, booked, today)
-}
-
-// A refusal is just as true of the same productions in another order.
-pub proof fn order_is_ignored(bookings: [Booking], reordered: [Production], today: Day) {
-  spec booked = bookings.map(booking => booking.production)
-
-  require booked.all(rival => reordered.has(rival)), reordered.all(rival => booked.has(rival))
-
-  claim every refusal: Refusal {
-    every request: Production {
-      if explains(refusal, request, bookings, today) {
-        refusal.obstacles.all(obstacle => bookings.has(obstacle.rival))
-          and has_true_reasons(refusal, request, reordered, today)
-          and has_sound_advice(refusal, request, reordered, today)
-      }
-    }
-  }
-
-  prove every request: Production {
-    can_join(request, booked, today) == can_join(request, reordered, today)
-  }
 }
 
 pub fn explain(request: Production, bookings: [Booking], today: Day) -> Refusal {

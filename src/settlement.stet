@@ -15,7 +15,7 @@ import ./promises {
 import ./refusals { Booking, Refusal, has_sound_advice, has_true_reasons }
 import ./rights { Right }
 import ./signed
-import ./verdicts { Decision, Verdict, has_its_dates }
+import ./verdicts { Decision, Verdict, has_its_dates, refusal_in }
 
 pub spec fn secured_cents(decision: Decision) -> Int {
   if has_its_dates(decision) { decision.request.guarantee.units } else { 0 }
@@ -154,7 +154,7 @@ pub fn settle(case: Case) -> Settlement {
   // A refusal gives true reasons, and says rightly whether each rival is licensed, offered or held.
   claim if succeeds {
     every decision in result.decisions {
-      if decision.verdict is :turned_down(refusal) | :pending(_, some(refusal)) {
+      if refusal_in(decision) is some(refusal) {
         has_true_reasons(refusal, decision.request, going_ahead(case, result.decisions), case.today)
           and refusal.obstacles.all(
             obstacle => has_true_standing(obstacle.rival, case, result.decisions)
@@ -166,7 +166,7 @@ pub fn settle(case: Case) -> Settlement {
   // Suggested dates work beside everything that's going ahead, and no nearer ones do.
   claim if succeeds {
     every decision in result.decisions {
-      if decision.verdict is :turned_down(refusal) | :pending(_, some(refusal)) {
+      if refusal_in(decision) is some(refusal) {
         has_sound_advice(refusal, decision.request, going_ahead(case, result.decisions), case.today)
       }
     }
@@ -195,6 +195,7 @@ pub fn settle(case: Case) -> Settlement {
   // Rights play no part in the choice, so the end of one never takes away an offer.
   chosen = lineup.choose(case.requests, case.licensed, case.today)
   bookings = book(case, chosen)
+  booked = bookings.map(booking => booking.production)
   decisions = List.filled_by(
     case.requests.size,
     at => decide(case, case.requests[at], chosen.has(at), bookings),
@@ -211,43 +212,48 @@ pub fn settle(case: Case) -> Settlement {
 
   prove decisions.count(decision => has_its_dates(decision)) == granted_count(chosen, case.requests)
 
-  // The bookings are what's going ahead, in another order.
-  spec booked = bookings.map(booking => booking.production)
-  spec ahead = going_ahead(case, decisions)
+  // The bookings are what's going ahead, and every winner is among them.
+  proof chosen_in_order(case.requests, chosen, decisions, decisions.size)
+  prove booked == going_ahead(case, decisions)
   prove every at in chosen {
-    has_its_dates(decisions[at]) and ahead.has(decisions[at].request)
-  }
-
-  prove every production in booked { ahead.has(production) }
-  prove every production in ahead { booked.has(production) }
-  prove every request: Production {
-    can_join(request, booked, case.today) == can_join(request, ahead, case.today)
+    has_its_dates(decisions[at]) and booked.has(decisions[at].request)
   }
 
   prove every decision in decisions {
-    if decision.verdict is :turned_down(refusal) | :pending(_, some(refusal)) {
+    has_its_dates(decision) or not can_join(decision.request, booked, case.today)
+  }
+
+  prove every decision in decisions {
+    if refusal_in(decision) is some(refusal) {
       refusals.explains(refusal, decision.request, bookings, case.today)
     }
   }
 
-  proof refusals.order_is_ignored(bookings, ahead, case.today)
-  prove every booking in bookings { has_true_standing(booking, case, decisions) }
-  granted = decisions.filter(decision => decision.verdict is :offered | :pending(_, none))
-  taken = case.licensed + granted.map(decision => decision.request)
-  Settlement {
-    decisions,
-    signed_clashes: signed.find_clashes(case.licensed),
-    counteroffers: counteroffers.make(decisions, taken, case.today),
-  }
+  proof standings_are_true(bookings, case, chosen, decisions)
+  made = counteroffers.make(decisions, booked, case.today)
+  proof turns_respect_rights(made, decisions, case)
+  Settlement { decisions, signed_clashes: signed.find_clashes(case.licensed), counteroffers: made }
 }
 
+spec fn stands_as_chosen(booking: Booking, case: Case, chosen: [Size]) -> Bool {
+  opaque
+  if booking.standing is :licensed { return case.licensed.has(booking.production) }
+  (booking.standing is :offered) == case.rights_blocking(booking.production).is_empty()
+    and any at, request in case.requests { chosen.has(at) and request == booking.production }
+}
+
+// All that's going ahead: the signed licenses, and then the chosen requests in listed order.
 fn book(case: Case, chosen: [Size]) -> List<Booking> {
-  require every at in chosen { at < case.requests.size }
   claim result.map(booking => booking.production)
-    == case.licensed + chosen.map(at => case.requests[at])
+    == case.licensed
+      + range_list(0, case.requests.size).filter(at => chosen.has(at)).map(at => case.requests[at])
+  claim every booking in result { stands_as_chosen(booking, case, chosen) }
+
+  positions = List.filled_by(case.requests.size, at => at)
+  prove positions == range_list(0, case.requests.size)
 
   licenses = case.licensed.map(production => Booking { production, standing: :licensed })
-  licenses + chosen.map(at => {
+  licenses + positions.filter(at => chosen.has(at)).map(at => {
     production = case.requests[at]
     is_free = case.rights_blocking(production).is_empty()
     Booking { production, standing: if is_free { :offered } else { :held } }
@@ -256,11 +262,12 @@ fn book(case: Case, chosen: [Size]) -> List<Booking> {
 
 fn decide(case: Case, request: Production, is_chosen: Bool, bookings: [Booking]) -> Decision {
   claim result.request == request and has_its_dates(result) == is_chosen
+  claim (result.verdict is :pending(_, _)) != case.rights_blocking(request).is_empty()
   claim if agrees_with_its_atlas(case) and case.requests.has(request) {
     respects_rights(result, case)
   }
 
-  claim if result.verdict is :turned_down(reasons) | :pending(_, some(reasons)) {
+  claim if refusal_in(result) is some(reasons) {
     refusals.explains(reasons, request, bookings, case.today)
   }
 

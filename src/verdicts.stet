@@ -19,3 +19,9 @@ pub fn Decision.waits_for(self, right: Right) -> Bool {
 pub spec fn has_its_dates(decision: Decision) -> Bool {
   decision.verdict is :offered | :pending(_, none)
 }
+
+// Why the request doesn't have its dates, whether it's turned down or pending.
+pub spec fn refusal_in(decision: Decision) -> Refusal? {
+  :turned_down(refusal) | :pending(_, some(refusal)) = decision.verdict else return none
+  refusal
+}

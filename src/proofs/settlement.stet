@@ -199,7 +199,7 @@ pub proof fn nobody_gets_what_it_ruled_out(case: Case) {
 
   claim if settle(case) returns settled {
     every decision in settled.decisions {
-      if decision.verdict is :turned_down(refusal) | :pending(_, some(refusal)) {
+      if refusal_in(decision) is some(refusal) {
         is_acceptable(refusal.nearest, decision.request)
           and is_acceptable(refusal.with_lesser_billing, decision.request)
       }
@@ -209,11 +209,53 @@ pub proof fn nobody_gets_what_it_ruled_out(case: Case) {
       ahead = going_ahead(case, settled.decisions)
       alternatives.workable_is_acceptable(ahead, case.today)
       prove every decision in settled.decisions {
-        if decision.verdict is :turned_down(refusal) | :pending(_, some(refusal))
-            and refusal.nearest is some(found) {
+        if refusal_in(decision) is some(refusal) and refusal.nearest is some(found) {
           alternatives.is_workable(found, decision.request, ahead, case.today)
         }
       }
     }
   }
+}
+
+// Among the first `count`, the chosen requests are those that have their dates, in the same order.
+proof fn chosen_in_order(
+  requests: [Production],
+  chosen: [Size],
+  decisions: [Decision],
+  count: Int,
+) {
+  require 0 <= count <= decisions.size, decisions.size == requests.size
+  require every at, decision in decisions {
+    decision.request == requests[at] and has_its_dates(decision) == chosen.has(at)
+  }
+
+  claim range_list(0, count).filter(at => chosen.has(at)).map(at => requests[at])
+    == decisions[..count]
+      .filter(decision => has_its_dates(decision))
+      .map(decision => decision.request)
+
+  if count > 0 { chosen_in_order(requests, chosen, decisions, count - 1) }
+}
+
+proof fn turns_respect_rights(made: [Counteroffer], decisions: [Decision], case: Case) {
+  require counteroffers.wait_as_decided(made, decisions)
+  require decisions.all(decision => respects_rights(decision, case))
+  claim wait_for_their_holders(made, case)
+}
+
+proof fn standings_are_true(
+  bookings: [Booking],
+  case: Case,
+  chosen: [Size],
+  decisions: [Decision],
+) {
+  require every booking in bookings { stands_as_chosen(booking, case, chosen) }
+  require decisions.size == case.requests.size
+  require every at, decision in decisions {
+    decision.request == case.requests[at]
+      and has_its_dates(decision) == chosen.has(at)
+      and (decision.verdict is :pending(_, _)) != case.rights_blocking(decision.request).is_empty()
+  }
+
+  claim every booking in bookings { has_true_standing(booking, case, decisions) }
 }
