@@ -3,7 +3,7 @@
 part proofs/search
 
 import bitset { BitSet }
-import ./stages
+import ./trial_order
 
 // Candidates are known by their positions in a list. Rivalry has to be mutual.
 pub data Candidate { worth: Int, rivals: List<Size> } where worth >= 0
@@ -85,7 +85,8 @@ pub fn best_set(candidates: [Candidate], eligible: [Size]) -> List<Size> {
     loses_to_a_rival(candidates, eligible, result, at)
   }
 
-  var search = Search { candidates, stages: stages.plan(candidates, eligible) }
+  priorities = trial_order.plan(candidates.map(one => one.rivals[..]), eligible)
+  var search = Search { candidates, priorities }
   search.best_among(eligible).members
 }
 
@@ -106,10 +107,12 @@ pub fn left_open(candidates: [Candidate], open: [Size], members: [Size]) -> List
   open.filter(at => not displaced.has(at))
 }
 
-fn Choice.beats(self, other: Choice) -> Bool {
-  if @worth != other.worth { return @worth > other.worth }
-  if @members.size != other.members.size { return @members.size > other.members.size }
-  @members < other.members
+// Which of two sets is better, given the worth of each and its members in ascending order. The
+// trials and the shortcut that drops candidates both ask this, so they settle a tie alike.
+fn beats(worth: i128, members: [Size], other_worth: i128, other_members: [Size]) -> Bool {
+  if worth != other_worth { return worth > other_worth }
+  if members.size != other_members.size { return members.size > other_members.size }
+  members < other_members
 }
 
 fn Choice.joined(self, other: Choice) -> Choice {
@@ -118,7 +121,11 @@ fn Choice.joined(self, other: Choice) -> Choice {
   Choice { worth: @worth + other.worth, members: (@members + other.members).sorted() }
 }
 
-type Search { candidates: [Candidate], stages: List<Int>, solved: Map<List<Size>, Choice> = Map() }
+type Search {
+  candidates: [Candidate],
+  priorities: List<Int>,
+  solved: Map<List<Size>, Choice> = Map(),
+}
   claim is_mutual(@candidates)
   claim every group, choice in @solved { solves(@candidates, group, choice) }
 
@@ -158,10 +165,10 @@ fn Search.best_by_trial(edit self, group: [Size]) -> Choice {
   claim @candidates == old @candidates
   claim solves(@candidates, group, result)
 
-  // Within a stage, deciding the most contested candidate first breaks the group up soonest.
+  // Among equals, deciding the most contested candidate first breaks the group up soonest.
   in_group = BitSet.of(group)
   pivot = group.max_by(
-    at => (@stages[at], @candidates[at].rivals.count(rival => in_group.has(rival)))
+    at => (@priorities[at], @candidates[at].rivals.count(rival => in_group.has(rival)))
   ) else panic("a group is never empty")
   others = group.filter(at => at != pivot)
   friends = others.filter(at => not @candidates[pivot].rivals.has(at))
@@ -170,13 +177,15 @@ fn Search.best_by_trial(edit self, group: [Size]) -> Choice {
   with_pivot = alone.joined(in_friends)
   without_pivot = @best_among(others)
 
-  best = if with_pivot.beats(without_pivot) { with_pivot } else { without_pivot }
+  is_pivot_in =
+    beats(with_pivot.worth, with_pivot.members, without_pivot.worth, without_pivot.members)
+  best = if is_pivot_in { with_pivot } else { without_pivot }
   proof taking_pivot(@candidates, group, pivot, friends, in_friends, with_pivot)
   proof leaving_pivot(@candidates, group, pivot, others, without_pivot)
   best
 }
 
-// Drops each candidate that a rival outdoes, by being preferred to it and having no other rival
+// Drops each candidate that a rival outdoes, by beating it on its own and having no other rival
 // that it doesn't have too. Any set would gain by swapping the two, so the best never has it.
 fn without_outdone(candidates: [Candidate], group: [Size]) -> List<Size> {
   proved require is_mutual(candidates), every at in group { at < candidates.size }
@@ -193,7 +202,7 @@ fn without_outdone(candidates: [Candidate], group: [Size]) -> List<Size> {
     rivals = candidates[loser].rivals
     winner = rivals.first_where(rival => {
       is_kept.has(rival)
-        and is_preferred(candidates, rival, loser)
+        and beats(candidates[rival].worth, [rival], candidates[loser].worth, [loser])
         and candidates[rival].rivals.all(at => at == loser or not is_kept.has(at) or rivals.has(at))
     }) else continue
 
@@ -204,12 +213,6 @@ fn without_outdone(candidates: [Candidate], group: [Size]) -> List<Size> {
   }
 
   kept
-}
-
-// This has to agree with `Choice.beats`, or dropping a candidate would change who wins a tie.
-fn is_preferred(candidates: [Candidate], a: Size, b: Size) -> Bool {
-  candidates[a].worth > candidates[b].worth
-    or (candidates[a].worth == candidates[b].worth and a < b)
 }
 
 // Returns `start`, and every open candidate that a chain of open rivals leads to from it.

@@ -1,14 +1,14 @@
 fn planned(rivals: [List<Size>], open: [Size]) -> List<Int> {
-  plan(rivals.map(listed => Candidate { worth: 1, rivals: listed }), open)
+  plan(rivals.map(listed => listed[..]), open)
 }
 
 expect plan([], []) == []
 
-test "candidates that all clash with each other share a stage" {
+test "candidates that all clash with each other share a priority" {
   expect planned([[1, 2], [0, 2], [0, 1]], [0, 1, 2]) == [1, 1, 1]
 }
 
-test "the candidate that holds the others together is in the highest stage" {
+test "the candidate that holds the others together has the highest priority" {
   expect planned([[3], [3], [3], [0, 1, 2]], [0, 1, 2, 3]) == [1, 2, 3, 3]
 }
 
