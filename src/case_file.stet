@@ -7,7 +7,8 @@ import ./cases { Case }
 import ./productions {
   Day, Days, Exclusivity, Guarantee, Period, Premiere, Production, Run, Theater,
 }
-import ./promises { has_a_repeat, is_same_production }
+import ./promises { has_a_repeat }
+import ./repeats
 import ./rights { Right }
 
 // The message says where the mistake is, and what it is.
@@ -84,48 +85,11 @@ pub fn parse(source: [u8], today: Day) -> Case fails Invalid {
   }
 
   rights = entry.rights.map(right => right.resolve(world))
-  if first_repeat(requests, licensed) is some(at) {
+  if repeats.first_repeat(requests, licensed) is some(at) {
     fail invalid(requests[at].theater.name, "the same production is entered twice")
   }
 
   Case { atlas: world, today, requests, licensed, rights }
-}
-
-// The position of the first request that repeats a signed license or an earlier request.
-fn first_repeat(requests: [Production], licensed: [Production]) -> Size? {
-  claim if result is none { not has_a_repeat(requests, licensed) }
-
-  var seen = Set.of(licensed.map(identity))
-  for at, request in requests {
-    invariant every earlier in licensed + requests[..at] { seen.has(identity(earlier)) }
-    invariant not has_a_repeat(requests[..at], licensed)
-
-    prove every earlier in licensed + requests[..at] {
-      if is_same_production(request, earlier) { identity(request) == identity(earlier) }
-    } by {
-      same_identity(request, earlier)
-    }
-
-    if not seen.add(identity(request)) { return at }
-  }
-
-  none
-}
-
-// The theater, and where and when it plays. No other term makes it another production.
-fn identity(production: Production) -> (Text, List<(Text, Day, Day)>) {
-  stops = production.runs.map(run => (run.place.name, run.opens, run.closes))
-  (production.theater.key, stops.sorted())
-}
-
-// Sorting puts the same stops in the same order, however they were listed.
-proof fn same_identity(a: Production, b: Production) {
-  require is_same_production(a, b)
-  claim identity(a) == identity(b)
-
-  ours = a.runs.map(run => (run.place.name, run.opens, run.closes))
-  theirs = b.runs.map(run => (run.place.name, run.opens, run.closes))
-  prove ours.sorted() == theirs.sorted()
 }
 
 fn invalid(location: Str, problem: Str) -> Invalid { Invalid { message: "{location}: {problem}" } }
