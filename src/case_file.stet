@@ -25,29 +25,23 @@ data CaseEntry {
   places: Map<Name, Map<Name, List<Name>>>,  // By country, and then by region.
   distances: List<(Name, Name, Distance)> = [],
   unlisted_farther_than: Distance = 0,
-  licensed: List<LicenseEntry> = [],
+  licensed: List<ProductionEntry<Guarantee?>> = [],
   rights: List<RightEntry> = [],
-  requests: List<RequestEntry>,
+  requests: List<ProductionEntry<Guarantee>>,
 }
 
-data RequestEntry {
+// A request or a signed license. They differ only in whether the guarantee, G, can be left out.
+data ProductionEntry<G> {
   theater: Name,
-  guarantee: Guarantee,
+  guarantee: G,
   runs: List<RunEntry>,
   same_weekday: Bool = false,
   same_billing: Bool = false,
   our_choice: Bool = false,
 }
 
-// A signed license is written as its request was, but needs no guarantee.
-data LicenseEntry {
-  theater: Name,
-  guarantee: Guarantee = 0,
-  runs: List<RunEntry>,
-  same_weekday: Bool = false,
-  same_billing: Bool = false,
-  our_choice: Bool = false,
-}
+// A license's guarantee may be missing, but not null.
+ProductionEntry<G: Json> is Json { null_is_none = false }
 
 data RunEntry {
   place: Name,
@@ -78,8 +72,8 @@ pub fn parse(source: [u8], today: Day) -> Case fails Invalid {
   // An unknown field is refused, since a misspelled one would silently drop a promise.
   entry = json.decode_strict<CaseEntry>(source) catch e { fail Invalid { message: "{e}" } }
   world = entry.atlas()
-  licensed = entry.licensed.map(license => license.resolve(world))
-  requests = entry.requests.map(request => request.resolve(world))
+  licensed = entry.licensed.map(license => license.resolve(license.guarantee else 0, world))
+  requests = entry.requests.map(request => request.resolve(request.guarantee, world))
   if not cases.has_countable_guarantees(requests) {
     fail invalid("requests", "the guarantees are too large to add up")
   }
@@ -113,13 +107,8 @@ fn CaseEntry.atlas(self) -> Atlas {
   world
 }
 
-fn LicenseEntry.resolve(self, world: Atlas) -> Production {
-  LicenseEntry { theater, guarantee, runs, same_weekday, same_billing, our_choice } = self
-  RequestEntry { theater, guarantee, runs, same_weekday, same_billing, our_choice }.resolve(world)
-}
-
-fn RequestEntry.resolve(self, world: Atlas) -> Production {
-  RequestEntry { theater, guarantee, runs: entries, same_weekday, same_billing, our_choice } = self
+fn ProductionEntry.resolve(self, guarantee: Guarantee, world: Atlas) -> Production {
+  ProductionEntry { theater, runs: entries, same_weekday, same_billing, our_choice, .. } = self
   if entries.is_empty() { fail invalid(theater, "a production needs at least one run") }
   if entries.first_where(run => run.closes < run.opens) is some(backward) {
     fail invalid(theater, "the run in {backward.place} closes before it opens")
