@@ -2,7 +2,7 @@
 import json { Json }
 import time
 import unicode
-import ./atlas { Atlas, AtlasError, Distance, Territory }
+import ./atlas { Atlas, Distance, Territory }
 import ./cases { Case }
 import ./productions {
   Day, Days, Exclusivity, Guarantee, Period, Premiere, Production, Run, Theater,

@@ -26,7 +26,7 @@ fn Reason.applies(self, ours: Run, theirs: Run, is_same_theater: Bool) -> Bool {
   }
 }
 
-pub fn runs_clash(ours: Run, theirs: Run, is_same_theater: Bool) -> Bool {
+fn runs_clash(ours: Run, theirs: Run, is_same_theater: Bool) -> Bool {
   Reason.all.any(reason => reason.applies(ours, theirs, is_same_theater))
 }
 

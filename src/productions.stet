@@ -10,8 +10,10 @@ pub type Day = time.DayNumber
 pub const first_day: Day = -719_528  // 0000-01-01
 pub const last_day: Day = 2_932_896  // 9999-12-31
 
-// No period can be longer than the whole calendar.
-pub type Days = Int where 0 <= it <= 3_652_424
+// No period and no move can be longer than the whole calendar.
+pub const calendar_span: Int = last_day - first_day
+
+pub type Days = Int where 0 <= it <= calendar_span
 
 pub type Money = Decimal(2)
 pub type Guarantee = Money where it >= 0

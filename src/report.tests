@@ -8,7 +8,7 @@ import ./settlement
 // Returns the report from this section's title on, without its last newline.
 fn report_from(title: Str, case: Case) -> Text {
   (_, rest) = text(settlement.settle(case), case.today).cut_text(title)
-  title + (rest else panic("every section is always there")).trim_suffix("\n")
+  title + (rest else panic("the report has no such section")).trim_suffix("\n")
 }
 
 test "a report says who's waiting for whom, and marks a rival that's still pending" {

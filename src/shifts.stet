@@ -1,13 +1,11 @@
 // Finds how far a request has to move. Each thing in its way rules out a span of shifts, so the
 // answer is the nearest shift that's in none of them, however far apart the dates are.
-import ./availability { busy_periods, is_during }
-import ./productions { Day, Production, Run, last_day }
-import ./promises { can_take_dates, is_free_on, is_free_when_moved, lies_in }
+import ./availability { busy_periods }
+import ./productions { Day, Production, Run, calendar_span, last_day }
+import ./promises { can_take_dates, is_free_when_moved, lies_in }
 
 // A longer move would take any run off the calendar.
-const longest = 3_652_424
-
-type Shift = Int where -longest <= it <= longest
+type Shift = Int where -calendar_span <= it <= calendar_span
 
 // The shifts from `first` through `last`.
 type Span { first: Int, last: Int }
@@ -71,7 +69,7 @@ pub fn nearest(request: Production, booked: [Production], today: Day) -> Int? {
   days_later = first_outside(spans, request.same_weekday)
   days_earlier = first_outside(mirrored, request.same_weekday)
   prove every shift: Shift { is_in(shift, spans) == is_in(-shift, mirrored) }
-  if min(days_later, days_earlier) > longest { return none }
+  if min(days_later, days_earlier) > calendar_span { return none }
   if days_later <= days_earlier { days_later } else { -days_earlier }
 }
 
@@ -121,8 +119,8 @@ fn unavailable(run: Run, today: Day) -> List<Span> {
   }
 
   var spans = busy_periods(run).map(busy => playing_during(run, busy.first, busy.last))
-  spans.push(Span { first: -longest, last: today - run.opens - 1 })
-  spans.push(Span { first: last_day - run.closes + 1, last: longest })
+  spans.push(Span { first: -calendar_span, last: today - run.opens - 1 })
+  spans.push(Span { first: last_day - run.closes + 1, last: calendar_span })
   spans
 }
 
@@ -143,8 +141,14 @@ fn clashing(ours: Run, theirs: Run, is_same_theater: Bool) -> List<Span> {
 
   var spans = List<Span>()
   same_opening = theirs.opens - ours.opens
-  if ours.is_premiere_for(theirs.place) { spans.push(Span { first: same_opening, last: longest }) }
-  if theirs.is_premiere_for(ours.place) { spans.push(Span { first: -longest, last: same_opening }) }
+  if ours.is_premiere_for(theirs.place) {
+    spans.push(Span { first: same_opening, last: calendar_span })
+  }
+
+  if theirs.is_premiere_for(ours.place) {
+    spans.push(Span { first: -calendar_span, last: same_opening })
+  }
+
   if is_same_theater {
     if ours.place == theirs.place {
       spans.push(playing_during(ours, theirs.opens, theirs.closes))
