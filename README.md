@@ -146,4 +146,4 @@ The claims are in src/settlement.stet, src/atlas.stet and src/case_file.stet, an
 
 src/model.tests also compares whole settlements with a model that tries every set of requests and every day.
 
-The search is exact and has no limit, so it can take exponential time. Nine theaters are settled at once. Of 1,000 generated seasons of 150 single runs, half took 0.02 seconds or less and the slowest 0.4. Crowded seasons of 200 took up to 0.2. test/seasons.py, which needs Python 3, holds some sixty of them to their time. More crowding can still be slow: 300 single runs within eight months took 28 seconds and 1.2 GB, and 100 four-stop tours took from 0.1 seconds to 7, when all of them played on the same days. The length of a free period costs nothing, but their number does: 150 runs with 1,000 periods each took up to 0.4 seconds and 300 MB. Signed licenses are compared pair by pair, so 2,000 took under 0.1 seconds and 20,000 about 4.
+The search is exact and has no limit, so it can take exponential time. Nine theaters are settled at once. Of 1,000 generated seasons of 150 single runs, half took 0.02 seconds or less and the slowest 0.4. Crowded seasons of 200 took up to 0.2. test/large.py, which needs Python 3, holds some sixty of them to their time. More crowding can still be slow: 300 single runs within eight months took 28 seconds and 1.2 GB, and 100 four-stop tours took from 0.1 seconds to 7, when all of them played on the same days. The length of a free period costs nothing, but their number does: 150 runs with 1,000 periods each took up to 0.4 seconds and 300 MB. Signed licenses are compared pair by pair, so 2,000 took under 0.1 seconds and 20,000 about 4.
