@@ -6,7 +6,7 @@ None.
 ## Rules that must always hold
 1. No offered run falls inside another theater's exclusive area and dates, and nobody is offered an exclusivity that another run already breaks. A run is inside a radius if its listed distance shows that, or, where that isn't listed, if two listed distances do.
 2. Nothing opens before a promised premiere within that premiere's territory, and no premiere is promised twice.
-3. A request for a run or an exclusivity in another holder's territory stays pending until that right expires, or is declined for its theater or for everyone, and we're told whom to ask. No holder is asked about a request that its right doesn't block.
+3. A request for a run or an exclusivity where another theater holds a right of first refusal stays pending until that right expires, or is declined for its theater or for everyone, and we're told whom to ask. No holder is asked about a request that its right doesn't block.
 4. Every request gets one answer, and nobody is turned down without a real obstacle, even if they guarantee nothing.
 5. No other way of settling the rest around our choices would guarantee us more. If none is marked, no other set of compatible requests would.
 6. Our choice is never passed over for a larger guarantee from requests that we haven't marked, and never makes way for a counteroffer to one of them.
@@ -19,7 +19,7 @@ None.
 ## Other rules
 - A premiere has no value beyond its guarantee.
 - Ties go by listed order: between sets with the same total and size, offers with the same guarantee, and turns with the same guarantee.
-- Choices that clash are settled as if they were the only requests, so an unmarked request never decides between them, even in a tie. A choice that doesn't get its dates keeps no other request from getting its own.
+- Choices that clash are settled as if they were the only requests, so an unmarked request never decides between them, even in a tie. A choice that doesn't get its dates keeps no other request from getting its own. "Our choice." isn't printed for one that's pending, turned down or counteroffered.
 - A right in force blocks a request whatever its dates, even if it would be turned down anyway, and the report then says what's in its way. A request that loses to a held one is turned down, and that rival is marked as still pending.
 - A holder's own request competes on its guarantee, and doesn't take up its right.
 - A theater's requests are separate productions, not alternatives. Its exclusivity doesn't bind it, but its own earlier run destroys its premiere.
